@@ -1,0 +1,5 @@
+import ./rules/glacier
+
+view Page() {
+  <main class="flow"><h1>"Where the Blue Boulders Began"</h1></main>
+}

@@ -1,0 +1,15 @@
+// A glacier that's small enough to work out by hand.
+import ./glacier { Glacier, Junction }
+
+// Valley:  0    1    2    3    4
+// Supply:  30   70   50   20   30
+//           \  /     |     \  /
+//            5       |      6
+//            |        \    /
+//            |          7
+//             \        /
+//                 8
+pub fn five_valleys() -> Glacier {
+  junctions = [(0, 1), (3, 4), (2, 6), (5, 7)].map(((left, right)) => Junction { left, right })
+  Glacier.of([30, 70, 50, 20, 30], junctions) else panic("the sample is a glacier")
+}
