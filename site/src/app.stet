@@ -1,4 +1,4 @@
-import ./rules/bedrock
+import ./rules/expedition
 
 view Page() {
   <main class="flow"><h1>"Where the Blue Boulders Began"</h1></main>

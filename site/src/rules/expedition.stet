@@ -1,0 +1,130 @@
+// One game: the counts that have been made, the flags that are out, and the hidden answer.
+import ./bedrock { Bedrock, carry }
+import ./glacier { Glacier }
+import ./notebook { Notebook, Sample, Wanted }
+import ./stones { Color, Load }
+
+// `bedrock` and `loads` are private, so the rest of the page can only learn of them by a count, or
+// from `findings`.
+pub type Expedition {
+  bedrock: Bedrock,
+  loads: List<Load>,
+  pub readonly notebook: Notebook,
+  pub readonly stops: Size,
+  pub readonly flags: List<Color?>,
+  pub readonly is_over: Bool,
+}
+  claim bedrock.are_balanced(@notebook.glacier, @bedrock, @loads)
+  claim @flags.size == @bedrock.size
+  // The count at the foot is free, and each other one takes a stop.
+  claim 1 <= @notebook.samples.size <= @stops + 1
+  // Every count in the notebook is true.
+  claim every it in @notebook.samples {
+    @notebook.glacier.has(it.reach) and it == sample(@loads, it.reach)
+  }
+  // No count misses a trace, or shows one that isn't there.
+  claim every it in @notebook.samples {
+    every color: Color {
+      (it.shares.of(color) > 0) == (@loads[it.reach].of(color) > 0)
+    }
+  }
+  // There's a flag for each outcrop and no more, so flagging every valley can't win.
+  claim every color: Color { @notebook.wanted.of(color) == outcrop_count(@bedrock, color) }
+  claim every color: Color {
+    @flags.count(flag => flag == color) <= @notebook.wanted.of(color)
+  }
+
+// What's shown when the game is over.
+pub data Findings { bedrock: Bedrock, loads: List<Load>, found: Int }
+
+fn outcrop_count(bedrock: Bedrock, color: Color) -> Int {
+  bedrock.count(outcrop => outcrop?.color == color)
+}
+
+fn sample(loads: [Load], reach: Int) -> Sample { Sample { reach, shares: loads[reach].shares() } }
+
+pub fn Expedition.new(glacier: Glacier, bedrock: Bedrock, stops: Size) -> Expedition {
+  require bedrock.size == glacier.valley_count()
+  claim result.notebook.glacier == glacier and result.stops_left() == stops
+  claim result.notebook.samples == [sample(result.loads, glacier.foot())]
+
+  loads = carry(glacier, bedrock)
+  wanted = Wanted { blue: outcrop_count(bedrock, :blue), red: outcrop_count(bedrock, :red) }
+  notebook = Notebook { glacier, wanted, samples: [sample(loads, glacier.foot())] }
+  Expedition {
+    bedrock,
+    loads,
+    notebook,
+    stops,
+    flags: List.filled(bedrock.size, none),
+    is_over: false,
+  }
+}
+
+pub fn Expedition.stops_left(self) -> Int { @stops + 1 - @notebook.samples.size }
+
+pub fn Expedition.flags_left(self, color: Color) -> Int {
+  @notebook.wanted.of(color) - @flags.count(flag => flag == color)
+}
+
+pub fn Expedition.can_count(self, reach: Int) -> Bool {
+  is_new = @notebook.glacier.has(reach) and not @notebook.has_sampled(reach)
+  is_new and not @is_over and @stops_left() > 0
+}
+
+// Spends a stop on a count. A place that has been counted already costs nothing.
+pub fn Expedition.count(edit self, reach: Int) {
+  claim if not old @can_count(reach) { identical(self, old self) }
+
+  // The notebook learns the shares at that place, and nothing else.
+  claim if old @can_count(reach) {
+    samples = old @notebook.samples + [sample(@loads, reach)]
+    @notebook.samples == samples and @notebook.glacier == old @notebook.glacier
+  }
+
+  claim identical(self, Expedition { ..old self, notebook: @notebook })
+
+  if @can_count(reach) { @notebook.samples.push(sample(@loads, reach)) }
+}
+
+// Whether this flag can be planted in a valley, or taken back from it.
+pub fn Expedition.can_toggle_flag(self, valley: Int, color: Color) -> Bool {
+  if @is_over or not @notebook.glacier.is_valley(valley) { return false }
+  @flags[valley] == color or @flags_left(color) > 0
+}
+
+pub fn Expedition.toggle_flag(edit self, valley: Int, color: Color) {
+  claim if not old @can_toggle_flag(valley, color) { identical(self, old self) }
+  claim identical(self, Expedition { ..old self, flags: @flags })
+
+  if not @can_toggle_flag(valley, color) { return }
+  @flags[valley] = if @flags[valley] == color { none } else { color }
+}
+
+pub fn Expedition.finish(edit self) { @is_over = true }
+
+pub fn Expedition.findings(self) -> Findings? {
+  claim (result is none) == not @is_over
+
+  if not @is_over { return none }
+  var found = 0
+  for valley, flag in @flags {
+    if flag is some(color) and @bedrock[valley]?.color == color { found += 1 }
+  }
+
+  Findings { bedrock: @bedrock, loads: @loads, found }
+}
+
+// The page never dims the valley that a color really comes from.
+pub proof fn never_rules_out_a_source(trip: Expedition, valley: Int, color: Color) {
+  require trip.notebook.glacier.is_valley(valley) and trip.bedrock[valley]?.color == color
+  claim not trip.notebook.rules_out(valley, color)
+
+  ice = trip.notebook.glacier
+  prove every it in trip.notebook.samples {
+    it.shares.of(color) > 0 or not ice.reaches[it.reach].drains(valley)
+  } by {
+    glacier.drains_what_flows_to_it(ice, valley, it.reach)
+    bedrock.travels_only_downstream(ice, trip.bedrock, trip.loads, it.reach, color)
+  }
+}

@@ -1,0 +1,60 @@
+import ./samples { five_valleys, three_outcrops }
+import ./stones { Shares }
+
+fn begin() -> Expedition { Expedition(five_valleys(), three_outcrops(), 2) }
+
+test "the foot is counted for free" {
+  trip = begin()
+  expect trip.notebook.shares_at(8) == Shares { blue: 15, red: 13, plain: 72 }
+  expect trip.notebook.wanted == Wanted { blue: 2, red: 1 }
+  expect trip.stops_left() == 2
+}
+
+test "each new place takes a stop, until there are none" {
+  var trip = begin()
+  for reach in [7, 7, 8, -1, 9] { trip.count(reach) }
+  expect trip.stops_left() == 1
+  expect trip.notebook.shares_at(7) == Shares { blue: 6, red: 25, plain: 69 }
+
+  trip.count(0)
+  trip.count(1)
+  expect trip.notebook.samples.map(it => it.reach) == [8, 7, 0]
+}
+
+test "a count with none of a color rules out the valleys above it" {
+  var trip = begin()
+  trip.count(6)
+  expect List.filled_by(5, at => trip.notebook.rules_out(at, :red))
+    == [false, false, false, true, true]
+  expect not trip.notebook.rules_out(3, :blue)
+}
+
+test "there's one flag for each outcrop, and only valleys take them" {
+  var trip = begin()
+  for valley in [5, 0, 1, 2] { trip.toggle_flag(valley, :blue) }
+  expect trip.flags == [:blue, :blue, none, none, none]
+
+  trip.toggle_flag(1, :red)
+  trip.toggle_flag(0, :blue)
+  expect trip.flags == [none, :red, none, none, none]
+  expect (trip.flags_left(:blue), trip.flags_left(:red)) == (2, 0)
+}
+
+test "only a flag of the right color finds an outcrop" {
+  var trip = begin()
+  trip.toggle_flag(0, :blue)
+  trip.toggle_flag(2, :blue)
+  trip.toggle_flag(3, :red)
+  expect trip.findings() is none
+  trip.finish()
+  expect trip.findings()?.found == 1
+}
+
+test "nothing changes once the answer is out" {
+  var trip = begin()
+  trip.finish()
+  ended = trip
+  trip.toggle_flag(0, :blue)
+  trip.count(0)
+  expect trip == ended
+}

@@ -1,0 +1,29 @@
+// All that the collector knows. It has no outcrops in it, and it's all that the guide is given.
+import ./glacier { Glacier }
+import ./stones { Color, Shares }
+
+pub data Sample { key reach: Int, shares: Shares }
+
+// How many outcrops of each color there are to find.
+pub data Wanted { blue: Int, red: Int } where blue >= 0 and red >= 0
+
+pub data Notebook { glacier: Glacier, wanted: Wanted, samples: List<Sample> }
+
+pub fn Wanted.of(self, color: Color) -> Int {
+  if color == :blue { @blue } else { @red }
+}
+
+pub fn Wanted.total(self) -> Int { @blue + @red }
+
+pub fn Notebook.has_sampled(self, reach: Int) -> Bool {
+  @samples.any(sample => sample.reach == reach)
+}
+
+pub fn Notebook.shares_at(self, reach: Int) -> Shares? {
+  @samples.first_where(sample => sample.reach == reach)?.shares
+}
+
+// Whether a count below this valley found none of a color, so that it can't have come from there.
+pub fn Notebook.rules_out(self, valley: Int, color: Color) -> Bool {
+  @samples.any(it => it.shares.of(color) == 0 and @glacier.reaches[it.reach].drains(valley))
+}
