@@ -1,0 +1,61 @@
+import ./bedrock { Bedrock }
+import ./expedition { Expedition }
+import ./samples { five_valleys }
+import ./stones { Outcrop }
+
+type Place = Int where 0 <= it <= 8
+
+fn after_counts(rock: Bedrock, reaches: [Int]) -> Notebook {
+  var trip = Expedition(five_valleys(), rock, 9)
+  for reach in reaches { trip.count(reach) }
+  trip.notebook
+}
+
+fn valleys_of(rock: Bedrock, color: Color) -> List<Int> {
+  List.filled_by(5, at => at).filter(valley => rock[valley]?.color == color)
+}
+
+// All 7^5 ways to give each of the five valleys an outcrop or none.
+fn every_bedrock() -> List<Bedrock> {
+  var kinds: List<Outcrop?> = [none]
+  for color in Color.all {
+    for grade in Grade.all { kinds.push(Outcrop { color, grade }) }
+  }
+
+  var all: List<Bedrock> = [[]]
+  for _ in 0..5 {
+    all = all.flat_map(start => kinds.map(kind => start + [kind]))
+  }
+
+  all
+}
+
+test "a trace has several explanations, until a count tells them apart" {
+  rock: Bedrock = [none, none, Outcrop { color: :blue, grade: :small }, none, none]
+
+  // 5% of 200 is 9 or 10 stones: a fifth of valley 2's 50, or half of valley 3's 20.
+  expect fitting(after_counts(rock, [])).blue
+    == [Theory { valleys: [2], yields: [[10]] }, Theory { valleys: [3], yields: [[10]] }]
+  expect fitting(after_counts(rock, [6])).blue == [Theory { valleys: [2], yields: [[10]] }]
+}
+
+test "the theories are just the bedrocks that would give the same notebook" {
+  rocks =
+    every_bedrock().filter(it => valleys_of(it, :blue).size == 2 and valleys_of(it, :red).size == 1)
+  truth = rocks[each(0..27) * 29]
+  reaches: List<Int> = each([], [7], [6, 0])
+  notebook = after_counts(truth, reaches)
+
+  alike = rocks.filter(rock => after_counts(rock, reaches) == notebook)
+  for color in Color.all {
+    expected = Set.of(alike.map(rock => valleys_of(rock, color)))
+    expect Set.of(fitting(notebook).of(color).map(it => it.valleys)) == expected
+  }
+}
+
+test "the truth is never ruled out" (rock: [Outcrop?; 5], reaches: List<Place>) {
+  found = fitting(after_counts(rock, reaches.map(it => it)))
+  for color in Color.all {
+    expect found.of(color).any(theory => theory.valleys == valleys_of(rock, color))
+  }
+}
