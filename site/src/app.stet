@@ -1,5 +1,4 @@
 import ./rules/expedition
-import ./rules/theories
 
 view Page() {
   <main class="flow"><h1>"Where the Blue Boulders Began"</h1></main>

@@ -1,6 +1,7 @@
 // One game: the counts that have been made, the flags that are out, and the hidden answer.
 import ./bedrock { Bedrock, carry }
 import ./glacier { Glacier }
+import ./guide { Advice }
 import ./notebook { Notebook, Sample, Wanted }
 import ./stones { Color, Load }
 
@@ -101,6 +102,8 @@ pub fn Expedition.toggle_flag(edit self, valley: Int, color: Color) {
   @flags[valley] = if @flags[valley] == color { none } else { color }
 }
 
+pub fn Expedition.advice(self) -> Advice { guide.advise(@notebook) }
+
 pub fn Expedition.finish(edit self) { @is_over = true }
 
 pub fn Expedition.findings(self) -> Findings? {
@@ -127,4 +130,11 @@ pub proof fn never_rules_out_a_source(trip: Expedition, valley: Int, color: Colo
     glacier.drains_what_flows_to_it(ice, valley, it.reach)
     bedrock.travels_only_downstream(ice, trip.bedrock, trip.loads, it.reach, color)
   }
+}
+
+// The guide doesn't peek. Move the outcrops anywhere that gives the same counts, and the advice
+// stays the same.
+pub proof fn advice_ignores_the_outcrops(one: Expedition, other: Expedition) {
+  require identical(one.notebook, other.notebook)
+  claim identical(one.advice(), other.advice())
 }
