@@ -1,0 +1,21 @@
+// The sheet that the map is drawn on, and SVG paths across it.
+import vectors { Vec2, vec2 }
+
+pub type Point = Vec2<F64>
+
+pub const width = 1000.0
+pub const height = 820.0
+
+// The unit vector at an angle. As y points down the sheet, angles go clockwise.
+pub fn toward(angle: F64) -> Point { vec2(angle.cos(), angle.sin()) }
+
+pub fn distance(a: Point, b: Point) -> F64 { (a - b).length() }
+
+pub fn coordinates(point: Point) -> Text { "{point.x.round_to(1)} {point.y.round_to(1)}" }
+
+pub fn line(points: [Point]) -> Text { "M" + points.map(coordinates).join("L") }
+
+// With round caps, a stroke along this is a dot at each point. It's far cheaper than circles.
+pub fn dots(points: [Point]) -> Text { points.map(point => "M{coordinates(point)}h0").join("") }
+
+expect line([vec2(1.0, 2.25), vec2(3.04, 4.5)]) == "M1 2.3L3 4.5"
