@@ -1,6 +1,13 @@
+import ./land/atlas { Atlas }
+import ./land/lanes
+import ./map/scenery { Scenery }
 import ./rules/expedition
-import ./land/atlas
+
+live land = Atlas(1)
 
 view Page() {
-  <main class="flow"><h1>"Where the Blue Boulders Began"</h1></main>
+  <main>
+    <h1>"Where the Blue Boulders Began"</h1>
+    <Scenery atlas={@land} lanes={lanes.lanes(@land)}/>
+  </main>
 }

@@ -19,3 +19,13 @@ pub fn line(points: [Point]) -> Text { "M" + points.map(coordinates).join("L") }
 pub fn dots(points: [Point]) -> Text { points.map(point => "M{coordinates(point)}h0").join("") }
 
 expect line([vec2(1.0, 2.25), vec2(3.04, 4.5)]) == "M1 2.3L3 4.5"
+
+// A smooth line that starts and ends at the first and last points, and bends toward the others.
+pub fn curve(points: [Point]) -> Text {
+  var path = "M{coordinates(points[0])}"
+  for at in 1..points.size - 1 {
+    path.add("Q{coordinates(points[at])} {coordinates(points[at].mix(points[at + 1], 0.5))}")
+  }
+
+  path + "L{coordinates(points[points.size - 1])}"
+}

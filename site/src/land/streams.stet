@@ -7,10 +7,12 @@ import ./sheet { Point }
 pub const step = 20.0
 
 // How far a valley keeps from all other ice, once it's clear of its junction.
-const clearance = 66.0
-const margin = 46.0
-const fewest_steps = 4
+const clearance = 64.0
+const margin = 52.0
+const shortest_reach = 3
+const shortest_valley = 4
 const tries_for_a_valley = 40
+const widest_turn = 128.0.to_radians()
 const uphill = (-90.0).to_radians()
 
 // A point on the ice. `heading` is upstream, and `above` has the nodes that flow into this one,
@@ -30,7 +32,7 @@ pub fn grow(edit rng: Rng, valley_count: Int) -> List<Node>? {
     var tries = List<Branch>()
     for _ in 0..tries_for_a_valley { tries.push(sprout(edit rng, nodes, try rng.choice(roots))) }
     best = try tries.max_by(branch => branch.nodes.size)
-    if best.nodes.size < fewest_steps { return none }
+    if best.nodes.size < shortest_valley { return none }
     attach(edit nodes, best)
   }
 
@@ -39,11 +41,16 @@ pub fn grow(edit rng: Rng, valley_count: Int) -> List<Node>? {
 
 // A junction keeps away from the snout, the valley heads and other junctions, so that every reach
 // is long enough for a marker.
-fn has_room(nodes: [Node], at: Int) -> Bool {
-  is_plain = at >= 4 and nodes[at].above.size == 1
-  if not is_plain or nodes[nodes[at].below else 0].above.size != 1 { return false }
-  next = nodes[nodes[at].above[0]]
-  next.above.size == 1 and not nodes[next.above[0]].above.is_empty()
+fn has_room(nodes: [Node], root: Int) -> Bool {
+  var lower = root, upper = root
+  for _ in 1..shortest_reach {
+    lower = nodes[lower].below else return false
+    [next] = nodes[upper].above else return false
+    upper = next
+    if nodes[lower].above.size != 1 or nodes[upper].above.size != 1 { return false }
+  }
+
+  lower > 0
 }
 
 fn sprout(edit rng: Rng, nodes: [Node], root: Int) -> Branch {
@@ -64,21 +71,22 @@ fn climb(edit rng: Rng, nodes: [Node], start: Node) -> List<Node> {
   for taken in 1..=30 {
     at = at + sheet.toward(heading) * step
     room = min(clearance, 13.0 * F64(taken))
-    if not is_on_sheet(at) or nodes.any(node => sheet.distance(node.at, at) < room) { break }
+    if (heading - uphill).abs() > widest_turn or not is_on_sheet(at) { break }
+    if nodes.any(node => sheet.distance(node.at, at) < room) { break }
 
     path.push(Node { at, heading, below: none })
     heading += curl + 0.15 * (phase + F64(taken) * 0.55).sin()
 
     // A gentle pull uphill keeps a valley from curling back on itself.
-    heading += 0.03 * (uphill - heading)
+    heading += 0.05 * (uphill - heading)
   }
 
   path
 }
 
-// The bottom of the sheet is lowland, which is widest around the snout.
+// The bottom of the sheet is lowland, where the snout drops its stones.
 fn is_on_sheet(at: Point) -> Bool {
-  lowland = 700.0 + 0.14 * max((at.x - 500.0).abs() - 160.0, 0.0)
+  lowland = if (at.x - 500.0).abs() < 120.0 { 700.0 } else { 740.0 }
   margin <= at.x <= sheet.width - margin and margin <= at.y <= lowland
 }
 
