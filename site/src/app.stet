@@ -1,7 +1,7 @@
 import ./land/atlas { Atlas }
 import ./land/lanes
 import ./map/scenery { Scenery }
-import ./rules/expedition
+import ./rules/deal
 
 live land = Atlas(1)
 
