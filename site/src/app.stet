@@ -1,13 +1,21 @@
-import ./land/atlas { Atlas }
-import ./land/lanes
-import ./map/scenery { Scenery }
-import ./rules/deal
-
-live land = Atlas(1)
+import ./map/chart { Chart }
+import ./panel/kit { Kit }
+import ./panel/place { Place }
 
 view Page() {
-  <main>
-    <h1>"Where the Blue Boulders Began"</h1>
-    <Scenery atlas={@land} lanes={lanes.lanes(@land)}/>
-  </main>
+  <div class="page">
+    <header class="masthead">
+      <hgroup>
+        <h1>"Where the " <em>"Blue Boulders"</em> " Began"</h1>
+        <p>"Count stones on the ice, and trace the rare ones back to their valleys."</p>
+      </hgroup>
+    </header>
+    <main>
+      <Chart/>
+      <div class="panel">
+        <Kit/>
+        <Place/>
+      </div>
+    </main>
+  </div>
 }

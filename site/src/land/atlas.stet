@@ -1,6 +1,6 @@
 // A numbered glacier: its junctions and supplies for the rules, and its courses for the map.
 import random
-import ../rules/glacier { Glacier, Junction }
+import ../rules/glacier { Glacier, Junction, Reach }
 import ../rules/stones { Supply }
 import ./sheet { Point }
 import ./streams { Node }
@@ -65,14 +65,16 @@ fn Walk.follow(edit self, nodes: [Node], start: Int) -> Int {
 pub fn Atlas.name(self, reach: Int) -> Text {
   if reach == @glacier.foot() { return "The foot" }
   if @glacier.is_valley(reach) { return names[reach] }
-  "{names[@glacier.reaches[reach].first]} to {names[@glacier.reaches[reach].end - 1]}"
+  Reach { first, end, .. } = @glacier.reaches[reach]
+  "{names[first]} {if end - first == 2 { "and" } else { "to" }} {names[end - 1]}"
 }
 
-// Where a reach's marker goes: at the head of a valley, and otherwise halfway along.
+// Where a reach's marker goes: at the head of a valley, and otherwise just short of halfway, since
+// wide streams touch well before their middles meet.
 pub fn Atlas.spot(self, reach: Int) -> Point {
   course = @courses[reach]
   if @glacier.is_valley(reach) { return course[0].at }
-  course[(course.size - 1) / 2].at.mix(course[course.size / 2].at, 0.5)
+  course[(course.size - 2) / 2].at.mix(course[(course.size - 1) / 2].at, 0.5)
 }
 
 pub fn Atlas.snout(self) -> Point {

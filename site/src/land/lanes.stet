@@ -66,3 +66,15 @@ pub fn Lane.snowfield(self) -> List<Point> {
 pub fn Lane.moraine(self) -> List<Point> {
   List.filled_by(@points.size, at => @points[at] + @across[at])
 }
+
+// The part of a valley's lane that's upstream of a reach's marker. The reach has to drain it.
+pub fn Lane.above(self, atlas: Atlas, valley: Int, reach: Int) -> [Point] {
+  var steps = 0, current = valley
+  while current != reach {
+    steps += atlas.courses[current].size
+    current = atlas.glacier.below(current) else panic("the reach drains the valley")
+  }
+
+  course = atlas.courses[reach].size
+  @points[..steps + (if reach == valley { course - 1 } else { course / 2 })]
+}

@@ -15,13 +15,16 @@ const tries_for_a_valley = 40
 const widest_turn = 128.0.to_radians()
 const uphill = (-90.0).to_radians()
 
+// The ice has to come near each of these, to fill the sheet.
+const landmarks = [vec2(130.0, 130.0), vec2(870.0, 130.0), vec2(150.0, 620.0), vec2(850.0, 620.0)]
+
 // A point on the ice. `heading` is upstream, and `above` has the nodes that flow into this one,
 // from left to right.
 pub data Node { at: Point, heading: F64, below: Int?, above: List<Int> = [] }
 
 data Branch { root: Int, is_left: Bool, nodes: List<Node> }
 
-// The first node is the snout. Returns none if the sheet filled up too soon.
+// The first node is the snout. Returns none if the ice ran out of room, or came out lopsided.
 pub fn grow(edit rng: Rng, valley_count: Int) -> List<Node>? {
   snout = Node { at: vec2(420.0 + 160.0 * rng.float(), 712.0), heading: uphill, below: none }
   var nodes: List<Node> = [snout]
@@ -36,7 +39,8 @@ pub fn grow(edit rng: Rng, valley_count: Int) -> List<Node>? {
     attach(edit nodes, best)
   }
 
-  nodes
+  is_spread_out = landmarks.all(mark => nodes.any(node => sheet.distance(node.at, mark) < 130.0))
+  if is_spread_out { nodes } else { none }
 }
 
 // A junction keeps away from the snout, the valley heads and other junctions, so that every reach

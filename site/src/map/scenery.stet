@@ -8,7 +8,12 @@ import ../land/sheet
 pub view Scenery(atlas: Atlas, lanes: List<Lane>) {
   live patches = relief.patches(atlas)
 
-  <svg class="scenery" viewBox="0 0 {sheet.width} {sheet.height}" aria-hidden="true">
+  <svg
+    class="scenery"
+    width={2.0 * sheet.width}
+    viewBox="0 0 {sheet.width} {sheet.height}"
+    aria-hidden="true"
+  >
     for at, patch in @patches key at {
       <path
         d={patch.path}

@@ -1,0 +1,27 @@
+.marker { cursor: pointer; outline: none }
+text { text-anchor: middle; font-size: 12.5px; font-weight: 700; fill: var(--ink) }
+
+.target { fill: transparent }
+.ring { fill: none; stroke: var(--ink); stroke-width: 3; opacity: 0 }
+.marker:hover .ring { opacity: 0.4 }
+.marker[aria-pressed="true"] .ring { opacity: 1; fill: var(--gold) }
+.marker:focus-visible .target { stroke: var(--ink); stroke-width: 2; stroke-dasharray: 4 3 }
+.cairn { fill: white; stroke: #47606f; stroke-width: 2.2 }
+
+.disc { fill: white; stroke: #b3c4cd; stroke-width: 1 }
+.arc { fill: none; stroke: color-mix(in srgb, var(--stone) 70%, white); stroke-width: 2.6 }
+.name {
+  font: italic 700 15px var(--font-heading);
+  stroke: #fffdf7;
+  stroke-width: 3.5;
+  stroke-linejoin: round;
+  paint-order: stroke;
+}
+.cleared text { fill: #7f8a91; font-weight: 400 }
+
+.backing { fill: white; stroke: var(--ink); stroke-width: 1.2 }
+.marker[aria-pressed="true"] .backing { fill: var(--gold); stroke-width: 3 }
+.share rect { fill: var(--stone) }
+.share text { fill: white; font-size: 12px }
+.share.absent rect { fill: color-mix(in srgb, var(--stone) 12%, white) }
+.share.absent text { fill: var(--stone); font-weight: 400 }

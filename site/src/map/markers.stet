@@ -1,0 +1,58 @@
+// The places where a player can stop, and the counts that have been made there.
+import ../game
+import ../land/sheet
+import ../rules/stones { Color, Shares }
+
+pub view Marker(reach: Int, on.hover: Bool) {
+  live spot = game.land.spot(reach)
+  live name = game.land.name(reach)
+  live is_valley = game.land.glacier.is_valley(reach)
+
+  <g
+    id="place-{reach}"
+    class="marker"
+    transform="translate({sheet.coordinates(@spot)})"
+    role="button"
+    aria-label={@name}
+    aria-pressed={game.selected == reach}
+    tabindex={if game.selected == reach { 0 } else { -1 }}
+    on.click={game.select(reach)}
+    on.keydown.enter={game.select(reach)}
+    on.pointerenter={on.hover(not event.touch)}
+    on.pointerleave={on.hover(false)}
+  >
+    <circle class="target" r={if @is_valley { 24 } else { 18 }}/>
+    <circle class="ring" r={if @is_valley { 18 } else { 12 }}/>
+    if @is_valley { <ValleyHead valley={reach}/> } else { <circle class="cairn" r="6"/> }
+    if game.trip.notebook.shares_at(reach) is some(shares) {
+      <Tag shares={shares} drop={if @is_valley { 25 } else { 0 }}/>
+    }
+  </g>
+}
+
+// A valley shows the stones that it sheds, between an arc for each color that it may yet hide.
+view ValleyHead(valley: Int) {
+  live suspected = Color.all.filter(color => not game.trip.notebook.rules_out(valley, color))
+
+  <g class="head" class.cleared={@suspected.is_empty()}>
+    <circle class="disc" r="12.5"/>
+    for color in @suspected {
+      <path class="arc {color.name}" d="M0 -12.5A12.5 12.5 0 0 {Int(color)} 0 12.5"/>
+    }
+    <text class="supply" y="4.5">"{game.land.glacier.total(valley)}"</text>
+    <text class="name" y="-21">{game.land.name(valley)}</text>
+  </g>
+}
+
+view Tag(shares: Shares, drop: Int) {
+  <g class="tag" transform="translate(0 {drop})">
+    <rect class="backing" x="-35" y="-12" width="70" height="24" rx="7"/>
+    for color in Color.all {
+      left = if color == :blue { -32 } else { 1 }
+      <g class="share {color.name}" class.absent={shares.of(color) == 0}>
+        <rect x={left} y="-9" width="31" height="18" rx="4.5"/>
+        <text x={F64(left) + 15.5} y="4.5">"{shares.of(color)}%"</text>
+      </g>
+    }
+  </g>
+}

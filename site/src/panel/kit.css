@@ -1,0 +1,5 @@
+.kit { display: grid; gap: 0.6rem }
+.stops { display: flex; align-items: center; justify-content: space-between; gap: 0.75rem }
+.pips { display: flex; gap: 4px }
+.pips i { width: 13px; height: 13px; border: 2px solid; border-radius: 50%; background: var(--gold) }
+.pips .spent { background: none; opacity: 0.25 }

@@ -1,0 +1,70 @@
+// The selected place: what's known of it, and what can be done there.
+import icons { Icon }
+import ../game
+import ../rules/glacier { Glacier }
+import ../rules/stones { Color, Grade, Shares }
+import ./tray { Tray }
+
+pub view Place() {
+  live ice = game.land.glacier
+  live reach = game.selected
+  live shares = game.trip.notebook.shares_at(@reach)
+
+  <section class="card place" aria-labelledby="place-name">
+    <hgroup>
+      <h2 id="place-name">{game.land.name(@reach)}</h2>
+      <p class="about">{describe(@ice, @reach)}</p>
+    </hgroup>
+    <Tray shares={@shares}/>
+    <div class="outcome" aria-live="polite">
+      if @shares is some(shares) {
+        <Reading shares={shares} total={@ice.total(@reach)}/>
+      } else {
+        <CountButton/>
+      }
+    </div>
+  </section>
+}
+
+fn describe(ice: Glacier, reach: Int) -> Text {
+  total = ice.total(reach)
+  if ice.is_valley(reach) {
+    yields = Grade.all.map(grade => grade.stones(ice.supplies[reach]))
+    choices = "{yields[0]}, {yields[1]} or {yields[2]}"
+    return "Sheds {total} stones a century. An outcrop would color {choices} of them."
+  }
+
+  valleys = ice.reaches[reach].end - ice.reaches[reach].first
+  "Carries {total.with_commas()} stones a century, from {valleys} valleys."
+}
+
+view CountButton() {
+  <button
+    class="primary"
+    disabled={not game.trip.can_count(game.selected)}
+    on.click={game.count_here()}
+  >
+    <Icon name={icons.pickaxe}/>
+    if game.trip.stops_left() > 0 { "Count stones here" } else { "No stops left" }
+  </button>
+}
+
+// Each share, and the number of stones that it stands for.
+view Reading(shares: Shares, total: Int) {
+  <dl class="reading">
+    for color in Color.all {
+      <div class={color.name}>
+        <dt>{color.title}</dt>
+        <dd class="share">"{shares.of(color)}%"</dd>
+        <dd class="amount">{amount(shares.of(color), total)}</dd>
+      </div>
+    }
+    <div><dt>"Plain"</dt><dd class="share">"{shares.plain}%"</dd></div>
+  </dl>
+}
+
+fn amount(share: Int, total: Int) -> Text {
+  (least, most) = stones.stones_behind(share, total)
+  if most == 0 { return "none upstream" }
+  if least == most { "{least} stones" } else { "{least}–{most} stones" }
+}
