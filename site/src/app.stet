@@ -1,6 +1,9 @@
+import widgets/dialog
+import ./game
 import ./map/chart { Chart }
 import ./panel/kit { Kit }
 import ./panel/place { Place }
+import ./panel/verdict { Verdict }
 
 view Page() {
   <div class="page">
@@ -13,9 +16,10 @@ view Page() {
     <main>
       <Chart/>
       <div class="panel">
-        <Kit/>
+        if game.findings is some(findings) { <Verdict findings={findings}/> } else { <Kit/> }
         <Place/>
       </div>
     </main>
+    <dialog.ConfirmDialog/>
   </div>
 }

@@ -1,5 +1,5 @@
 import test_tabs { css, open_tab }
-import ./playing { count, count_at, pick, texts }
+import ./playing { count, count_at, flag, pick, texts, win }
 
 with test_tabs
 
@@ -22,6 +22,17 @@ test "looking at a place is free, and tints the ice that flows to it" {
   expect texts(tab, ".about")
     == ["Sheds 30 stones a century. An outcrop would color 6, 15 or 24 of them."]
   expect texts(tab, ".stops strong") == ["10 stops left"]
+}
+
+test "the pointer previews a place, and a click picks it" {
+  set_time_limit(120s)
+  tab = open_tab("/")
+  tab.hover(css("#place-40"))
+  expect count(tab, ".hovered path") == 3 and texts(tab, ".place h2") == ["The foot"]
+  for (id, name) in [(40, "Ibex to Kite"), (0, "Alder"), (58, "The foot")] {
+    tab.click(css("#place-{id}"))
+    expect texts(tab, ".place h2") == [name]
+  }
 }
 
 test "a count shows in the tray, in words and on the map, and can't be paid for twice" {
@@ -47,11 +58,75 @@ test "a count with none of a color clears the valleys above it of that color" {
 
 test "the stops run out" {
   tab = open_tab("/")
-  for valley in 0..10 {
-    tab.click(css("#place-{valley}"))
-    tab.click("Count stones here")
-  }
+  for valley in texts(tab, ".head .name")[..10] { count_at(tab, valley) }
 
   pick(tab, "Jay")
   expect tab.is_disabled("No stops left") and texts(tab, ".stops strong") == ["0 stops left"]
+}
+
+test "flags can be planted, changed and taken back, but there are only so many" {
+  tab = open_tab("/")
+  expect texts(tab, ".flags li") == ["Blue?", "Blue?", "Red?"]
+  expect not tab.is_visible("Flag blue")
+  flag(tab, "Owl", "red")
+  flag(tab, "Elk", "blue")
+  expect texts(tab, ".flags li") == ["Elk", "Blue?", "Owl"]
+  expect count(tab, "#place-8 .pennant.blue") == 1 and count(tab, "#place-19 .pennant.red") == 1
+  expect tab.is_disabled("Flag red")
+  expect texts(tab, ".stuck") == ["No red flags left. To move one, take it back from its valley."]
+
+  tab.click("Red flag in Owl")
+  tab.click("Flag blue")
+  flag(tab, "Elk", "blue")
+  expect texts(tab, ".flags li") == ["Owl", "Blue?", "Red?"] and count(tab, ".pennant") == 1
+}
+
+test "the right flags win, and only then does the map show the outcrops" {
+  tab = open_tab("/")
+  count_at(tab, "Jay")
+  expect count(tab, ".outcrop") == 0 and count(tab, ".sums") == 0
+  win(tab)
+  expect tab.is_focused(css("#verdict")) and texts(tab, "#verdict") == ["You found every outcrop!"]
+  expect texts(tab, ".sources small")
+    == ["fair blue, 15 a century", "small red, 14 a century", "rich blue, 40 a century"]
+  expect count(tab, "#place-13 .outcrop.blue, #place-26 .outcrop.red, #place-28 .outcrop.blue") == 3
+  expect count(tab, ".outcrop") == 3
+  pick(tab, "Owl")
+  expect not tab.is_visible("Count stones here") and not tab.is_visible("Flag blue")
+}
+
+test "a flag of the wrong color misses" {
+  tab = open_tab("/")
+  flag(tab, "Jay", "blue")
+  flag(tab, "Vole", "blue")
+  flag(tab, "Yarrow", "red")
+  tab.click("Reveal the outcrops")
+  expect texts(tab, "#verdict") == ["You found 1 of 3 outcrops"]
+  expect texts(tab, ".sources .link") == ["Jay", "Vole", "Yarrow"]
+  expect texts(tab, ".sources .badge") == ["Found", "Missed", "Missed"]
+  expect count(tab, ".pennant.wrong") == 2
+}
+
+test "revealing with flags in hand asks first" {
+  tab = open_tab("/")
+  flag(tab, "Owl", "red")
+  tab.click("Reveal the outcrops")
+  expect tab.is_visible("You still have 2 flags to plant.")
+  tab.click("Keep looking")
+  expect count(tab, ".outcrop") == 0
+  tab.click("Reveal the outcrops")
+  tab.click("Reveal anyway")
+  expect texts(tab, "#verdict") == ["The outcrops got away"]
+}
+
+test "afterward, each junction shows its sums" {
+  tab = open_tab("/")
+  win(tab)
+  pick(tab, "Dove to Yarrow")
+
+  // Dove to Kite carries 550 stones, and Lark to Yarrow 740.
+  expect texts(tab, ".sums dd") == ["15 + 40 = 55", "0 + 14 = 14", "535 + 686 = 1,221"]
+  expect texts(tab, ".inlets") == ["The sums add Dove to Kite + Lark to Yarrow."]
+  pick(tab, "Yarrow")
+  expect texts(tab, ".sums dd") == ["40", "0", "10"]
 }

@@ -2,7 +2,10 @@
 // sheds 15 blue stones of its 30, Yarrow 40 blue of its 50, and Vole 14 red of its 70.
 import test_tabs { BrowserTab, css }
 
-pub fn pick(tab: BrowserTab, place: Str) { tab.click(css(".marker[aria-label='{place}']")) }
+// A real click on the map needs Chromium, so only the tests that are about the pointer make one.
+pub fn pick(tab: BrowserTab, place: Str) {
+  tab.fire_event(css(".marker[aria-label='{place}']"), "click")
+}
 
 pub fn count_at(tab: BrowserTab, place: Str) {
   pick(tab, place)
@@ -12,3 +15,15 @@ pub fn count_at(tab: BrowserTab, place: Str) {
 pub fn texts(tab: BrowserTab, selector: Str) -> List<Text> { tab.texts(css(selector)) }
 
 pub fn count(tab: BrowserTab, selector: Str) -> Int { tab.count(css(selector)) }
+
+pub fn flag(tab: BrowserTab, valley: Str, color: Str) {
+  pick(tab, valley)
+  tab.click("Flag {color}")
+}
+
+pub fn win(tab: BrowserTab) {
+  flag(tab, "Jay", "blue")
+  flag(tab, "Yarrow", "blue")
+  flag(tab, "Vole", "red")
+  tab.click("Reveal the outcrops")
+}

@@ -25,3 +25,15 @@ text { text-anchor: middle; font-size: 12.5px; font-weight: 700; fill: var(--ink
 .share text { fill: white; font-size: 12px }
 .share.absent rect { fill: color-mix(in srgb, var(--stone) 12%, white) }
 .share.absent text { fill: var(--stone); font-weight: 400 }
+
+.outcrop path { fill: var(--stone); stroke: white; stroke-width: 2; stroke-linejoin: round }
+.outcrop .facets { fill: none; stroke-width: 0.8; opacity: 0.6 }
+.pennant { fill: var(--stone); stroke: var(--ink); stroke-width: 1.6; stroke-linejoin: round }
+.pennant.wrong { rotate: 50deg; opacity: 0.7 }
+
+@media (prefers-reduced-motion: no-preference) {
+  .pennant { transition: rotate 600ms 300ms }
+  .pennant, .outcrop, .backing, .share { animation: pop 350ms cubic-bezier(0.3, 1.6, 0.6, 1) }
+}
+
+@keyframes pop { from { scale: 0.2 } }

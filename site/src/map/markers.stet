@@ -1,7 +1,7 @@
 // The places where a player can stop, and the counts that have been made there.
 import ../game
 import ../land/sheet
-import ../rules/stones { Color, Shares }
+import ../rules/stones { Color, Outcrop, Shares }
 
 pub view Marker(reach: Int, on.hover: Bool) {
   live spot = game.land.spot(reach)
@@ -32,15 +32,42 @@ pub view Marker(reach: Int, on.hover: Bool) {
 
 // A valley shows the stones that it sheds, between an arc for each color that it may yet hide.
 view ValleyHead(valley: Int) {
-  live suspected = Color.all.filter(color => not game.trip.notebook.rules_out(valley, color))
+  live suspected = Color.all.filter(color => may_hide(valley, color))
+  live outcrop = if game.findings is some(it) { it.bedrock[valley] } else { none }
 
-  <g class="head" class.cleared={@suspected.is_empty()}>
+  <g class="head" class.cleared={@suspected.is_empty() and @outcrop is none}>
     <circle class="disc" r="12.5"/>
     for color in @suspected {
       <path class="arc {color.name}" d="M0 -12.5A12.5 12.5 0 0 {Int(color)} 0 12.5"/>
     }
     <text class="supply" y="4.5">"{game.land.glacier.total(valley)}"</text>
+    if @outcrop is some(it) { <Crag outcrop={it}/> }
+    if game.trip.flags[valley] is some(color) {
+      <Pennant color={color} is_wrong={game.trip.is_over and @outcrop?.color != color}/>
+    }
     <text class="name" y="-21">{game.land.name(valley)}</text>
+  </g>
+}
+
+fn may_hide(valley: Int, color: Color) -> Bool {
+  not game.trip.is_over and not game.trip.notebook.rules_out(valley, color)
+}
+
+// A richer outcrop is drawn larger.
+view Crag(outcrop: Outcrop) {
+  <g
+    class="outcrop {outcrop.color.name}"
+    transform="scale({0.9 + 0.05 * F64(outcrop.grade.tenths)})"
+  >
+    <path d="M-16 4L-11 -10L1 -16L13 -9L16 5L8 15L-8 15Z"/>
+    <path class="facets" d="M-11 -10L-3 -1L13 -9M-3 -1L-8 15M-3 -1L16 5"/>
+  </g>
+}
+
+// A flag that turns out to be wrong falls over.
+view Pennant(color: Color, is_wrong: Bool) {
+  <g transform="translate(13 5) rotate(28)">
+    <path class="pennant {color.name}" class.wrong={is_wrong} d="M0 0V-36L25 -26L0 -16"/>
   </g>
 }
 

@@ -3,7 +3,9 @@ import icons { Icon }
 import ../game
 import ../rules/glacier { Glacier }
 import ../rules/stones { Color, Grade, Shares }
+import ./flags { FlagButtons }
 import ./tray { Tray }
+import ./true_load { TrueLoad }
 
 pub view Place() {
   live ice = game.land.glacier
@@ -15,14 +17,20 @@ pub view Place() {
       <h2 id="place-name">{game.land.name(@reach)}</h2>
       <p class="about">{describe(@ice, @reach)}</p>
     </hgroup>
-    <Tray shares={@shares}/>
-    <div class="outcome" aria-live="polite">
-      if @shares is some(shares) {
-        <Reading shares={shares} total={@ice.total(@reach)}/>
-      } else {
-        <CountButton/>
-      }
-    </div>
+    if game.findings is some(findings) {
+      <Tray shares={findings.loads[@reach].shares()}/>
+      <TrueLoad loads={findings.loads} reach={@reach}/>
+    } else {
+      <Tray shares={@shares}/>
+      <div class="outcome" aria-live="polite">
+        if @shares is some(shares) {
+          <Reading shares={shares} total={@ice.total(@reach)}/>
+        } else {
+          <CountButton/>
+        }
+      </div>
+      if @ice.is_valley(@reach) { <FlagButtons valley={@reach}/> }
+    }
   </section>
 }
 

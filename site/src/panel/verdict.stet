@@ -1,0 +1,41 @@
+// How the game came out.
+import icons { Icon }
+import ../game
+import ../rules/expedition { Findings }
+import ../rules/stones { Outcrop }
+
+pub view Verdict(findings: Findings) {
+  live wanted = game.trip.notebook.wanted.total()
+  live used = game.trip.stops - game.trip.stops_left()
+
+  <section class="card verdict" aria-labelledby="verdict">
+    <hgroup>
+      <h2 id="verdict" tabindex="-1">{headline(findings.found, @wanted)}</h2>
+      <p class="effort">"You made {@used.with_noun("stop", "stops")}."</p>
+    </hgroup>
+    <ul class="sources">
+      for valley, outcrop in findings.bedrock key valley {
+        if outcrop is some(it) { <Source valley={valley} outcrop={it}/> }
+      }
+    </ul>
+  </section>
+}
+
+fn headline(found: Int, wanted: Int) -> Text {
+  if found == wanted { return "You found every outcrop!" }
+  if found == 0 { "The outcrops got away" } else { "You found {found} of {wanted} outcrops" }
+}
+
+view Source(valley: Int, outcrop: Outcrop) {
+  is_found = game.trip.flags[valley] == outcrop.color
+  amount = outcrop.grade.stones(game.land.glacier.supplies[valley])
+
+  <li class={outcrop.color.name}>
+    <button class="link" on.click={game.select(valley)}>{game.land.name(valley)}</button>
+    <small>"{outcrop.grade.name} {outcrop.color.name}, {amount} a century"</small>
+    <span class="badge" class.success={is_found}>
+      <Icon name={if is_found { icons.check } else { icons.x }}/>
+      if is_found { "Found" } else { "Missed" }
+    </span>
+  </li>
+}
