@@ -2,6 +2,7 @@ import widgets/dialog
 import ./game
 import ./map/chart { Chart }
 import ./panel/kit { Kit }
+import ./panel/log { Log }
 import ./panel/place { Place }
 import ./panel/verdict { Verdict }
 
@@ -18,6 +19,7 @@ view Page() {
       <div class="panel">
         if game.findings is some(findings) { <Verdict findings={findings}/> } else { <Kit/> }
         <Place/>
+        <Log/>
       </div>
     </main>
     <dialog.ConfirmDialog/>

@@ -130,3 +130,19 @@ test "afterward, each junction shows its sums" {
   pick(tab, "Yarrow")
   expect texts(tab, ".sums dd") == ["40", "0", "10"]
 }
+
+test "the notebook lists each count, sorts, and leads back to its place" {
+  tab = open_tab("/")
+  count_at(tab, "Lark to Yarrow")
+  count_at(tab, "Jay")
+
+  // Lark to Yarrow has 40 blue and 14 red in 740.
+  expect texts(tab, ".log td .link") == ["The foot", "Lark to Yarrow", "Jay"]
+  expect texts(tab, ".log .blue") == ["(54–71) 4%", "(38–44) 6%", "(15) 50%"]
+  expect texts(tab, ".log .red") == ["(1–17) 1%", "(8–14) 2%", "0%"]
+
+  tab.click("Red")
+  expect texts(tab, ".log td .link") == ["Jay", "The foot", "Lark to Yarrow"]
+  tab.click("Go to Lark to Yarrow")
+  expect texts(tab, ".place h2") == ["Lark to Yarrow"]
+}

@@ -6,6 +6,7 @@ import ../rules/stones { Color, Grade, Shares }
 import ./flags { FlagButtons }
 import ./tray { Tray }
 import ./true_load { TrueLoad }
+import ./words
 
 pub view Place() {
   live ice = game.land.glacier
@@ -72,7 +73,5 @@ view Reading(shares: Shares, total: Int) {
 }
 
 fn amount(share: Int, total: Int) -> Text {
-  (least, most) = stones.stones_behind(share, total)
-  if most == 0 { return "none upstream" }
-  if least == most { "{least} stones" } else { "{least}–{most} stones" }
+  if share == 0 { "none upstream" } else { "{words.stone_range(share, total)} stones" }
 }

@@ -1,0 +1,4 @@
+.log { font-size: 0.875rem }
+.log :global(:is(td, th)) { height: auto; padding: 0.2rem 0.5rem; white-space: nowrap }
+strong { color: var(--stone-text) }
+.absent strong { color: var(--muted-foreground); font-weight: 400 }
