@@ -1,6 +1,7 @@
 import widgets/dialog
 import ./game
 import ./map/chart { Chart }
+import ./panel/counsel { Counsel }
 import ./panel/kit { Kit }
 import ./panel/log { Log }
 import ./panel/place { Place }
@@ -19,6 +20,7 @@ view Page() {
       <div class="panel">
         if game.findings is some(findings) { <Verdict findings={findings}/> } else { <Kit/> }
         <Place/>
+        if not game.trip.is_over { <Counsel/> }
         <Log/>
       </div>
     </main>

@@ -87,6 +87,7 @@ test "the right flags win, and only then does the map show the outcrops" {
   expect count(tab, ".outcrop") == 0 and count(tab, ".sums") == 0
   win(tab)
   expect tab.is_focused(css("#verdict")) and texts(tab, "#verdict") == ["You found every outcrop!"]
+  expect texts(tab, ".effort") == ["You made 1 stop, with no help. The guide would have made 7."]
   expect texts(tab, ".sources small")
     == ["fair blue, 15 a century", "small red, 14 a century", "rich blue, 40 a century"]
   expect count(tab, "#place-13 .outcrop.blue, #place-26 .outcrop.red, #place-28 .outcrop.blue") == 3

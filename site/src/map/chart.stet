@@ -3,6 +3,7 @@ import extra/zoomable { Zoomable }
 import ../game
 import ../land/sheet
 import ./boulders { Rubble }
+import ./hunches { Hunches }
 import ./markers { Marker }
 import ./scenery { Scenery }
 
@@ -15,6 +16,7 @@ pub view Chart() {
       <svg class="play" viewBox="0 0 {sheet.width} {sheet.height}" role="group" aria-label="Places">
         if @hovered is some(reach) { <Catchment class="hovered" reach={reach}/> }
         <Catchment class="selected" reach={game.selected}/>
+        if game.advice is some(advice) { <Hunches advice={advice}/> }
         <Rubble snout={game.land.snout()} shares={game.trip.notebook.samples[0].shares}/>
         for reach in 0..game.land.courses.size {
           <Marker reach={reach} on.hover={@hovered = if value { reach } else { none }}/>

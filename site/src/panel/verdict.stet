@@ -11,7 +11,7 @@ pub view Verdict(findings: Findings) {
   <section class="card verdict" aria-labelledby="verdict">
     <hgroup>
       <h2 id="verdict" tabindex="-1">{headline(findings.found, @wanted)}</h2>
-      <p class="effort">"You made {@used.with_noun("stop", "stops")}."</p>
+      <p class="effort">{effort(@used)}</p>
     </hgroup>
     <ul class="sources">
       for valley, outcrop in findings.bedrock key valley {
@@ -24,6 +24,17 @@ pub view Verdict(findings: Findings) {
 fn headline(found: Int, wanted: Int) -> Text {
   if found == wanted { return "You found every outcrop!" }
   if found == 0 { "The outcrops got away" } else { "You found {found} of {wanted} outcrops" }
+}
+
+fn effort(stops: Int) -> Text {
+  help = match game.times_asked {
+    0 => "with no help"
+    1 => "and asked the guide once"
+    times => "and asked the guide {times} times"
+  }
+
+  guide = if game.times_asked == 0 { "The guide would" } else { "Alone, she’d" }
+  "You made {stops.with_noun("stop", "stops")}, {help}. {guide} have made {game.guides_stops}."
 }
 
 view Source(valley: Int, outcrop: Outcrop) {

@@ -6,3 +6,19 @@ pub fn stone_range(share: Int, total: Int) -> Text {
   (least, most) = stones.stones_behind(share, total)
   if least == most { "{least}" } else { "{least}–{most}" }
 }
+
+// A chance that isn't quite 0 or 1 is never rounded to either.
+pub fn forecast(chance: F64) -> Text {
+  if chance == 0.0 { return "ruled out" }
+  if chance == 1.0 { return "certain" }
+  "about {(chance * 100.0).round().to_int_clamped(1, 99)}% likely"
+}
+
+pub fn listed(names: [Text]) -> Text {
+  if names.size <= 1 { return names.join("") }
+  "{names[..names.size - 1].join(", ")} and {names[names.size - 1]}"
+}
+
+expect forecast(0.0) == "ruled out" and forecast(1.0) == "certain"
+expect forecast(0.001) == "about 1% likely" and forecast(0.999) == "about 99% likely"
+expect listed(["Elk"]) == "Elk" and listed(["Elk", "Fox", "Owl"]) == "Elk, Fox and Owl"

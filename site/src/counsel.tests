@@ -1,0 +1,66 @@
+import test_tabs { open_tab }
+import ./playing { count, count_at, flag, texts, win }
+
+with test_tabs
+
+test "following the guide finds every outcrop" {
+  tab = open_tab("/")
+  for _ in 0..7 {
+    tab.click("Ask the guide")
+    place = texts(tab, ".place h2")[0]
+    expect texts(tab, ".saying")[0].starts_with("{place} should tell us the most.")
+    expect count(tab, ".beacon") == 1
+    tab.click("Count stones here")
+
+    // Her advice was about the old notebook, so it goes.
+    expect count(tab, ".saying, .fan, .beacon") == 0
+  }
+
+  tab.click("Ask the guide")
+  expect texts(tab, ".saying")
+    == ["Only one answer fits your counts: blue in Jay and Yarrow; red in Vole."]
+  expect count(tab, ".fan") == 3 and count(tab, ".fan.red[data-valley=Vole]") == 1
+  win(tab)
+  expect texts(tab, ".effort")
+    == ["You made 7 stops, and asked the guide 8 times. Alone, she’d have made 7."]
+  expect count(tab, ".fan") == 0 and not tab.is_visible("Ask the guide")
+}
+
+test "the guide's odds are the ones that the counts leave" {
+  tab = open_tab("/")
+  for place in ["Yarrow", "Vole", "Ibex and Jay"] { count_at(tab, place) }
+
+  // 15% of Ibex and Jay's 100 is exactly 15. Ibex can't shed that, with 14, 35 or 56.
+  tab.click("Ask the guide")
+  expect texts(tab, ".saying")[0].starts_with("Only one answer")
+
+  other = open_tab("/", browser: "other")
+  for place in ["Yarrow", "Vole", "Ibex to Kite"] { count_at(other, place) }
+
+  // 8% of 190 is 14 or 15, which is a small outcrop in Ibex or a fair one in Jay.
+  other.click("Ask the guide")
+  expect texts(other, ".saying")[0]
+    .ends_with("Blue is about 50% likely there, and red is ruled out.")
+  expect count(other, ".fan.blue") == 3 and count(other, ".fan[data-valley=Kite]") == 0
+}
+
+test "the guide pays no heed to flags, and asking twice counts once" {
+  tab = open_tab("/")
+  tab.click("Ask the guide")
+  said = texts(tab, ".saying")
+  flag(tab, "Jay", "blue")
+  tab.click("Ask the guide")
+  expect texts(tab, ".saying") == said
+  flag(tab, "Jay", "blue")
+  win(tab)
+  expect texts(tab, ".effort")
+    == ["You made 0 stops, and asked the guide once. Alone, she’d have made 7."]
+}
+
+test "with no stops left, the guide can only guess" {
+  tab = open_tab("/")
+  for valley in texts(tab, ".head .name")[..10] { count_at(tab, valley) }
+  tab.click("Ask the guide")
+  expect texts(tab, ".saying")[0].starts_with("With no stops left, I’d guess blue in ")
+  expect count(tab, ".beacon") == 0 and texts(tab, ".place h2") == ["Fox"]
+}
