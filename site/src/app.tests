@@ -84,6 +84,7 @@ test "flags can be planted, changed and taken back, but there are only so many" 
 test "the right flags win, and only then does the map show the outcrops" {
   tab = open_tab("/")
   count_at(tab, "Jay")
+  expect texts(tab, "#place-13 .share.blue") == ["50%"]
   expect count(tab, ".outcrop") == 0 and count(tab, ".sums") == 0
   win(tab)
   expect tab.is_focused(css("#verdict")) and texts(tab, "#verdict") == ["You found every outcrop!"]

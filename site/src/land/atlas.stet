@@ -14,7 +14,7 @@ const names: List<Text> = [
 
 const supplies: List<Supply> = [30, 40, 50, 60, 70, 80, 90]
 
-const marker_spacing = 26.0
+const marker_spacing = 38.0
 
 pub type GlacierNumber = Int where 1 <= it <= 99_999
 

@@ -38,7 +38,7 @@ test "no two markers overlap" {
   atlas = Atlas(each(1..=20))
   for one in 0..59 {
     for other in 0..one {
-      expect sheet.distance(atlas.spot(one), atlas.spot(other)) >= 26.0
+      expect sheet.distance(atlas.spot(one), atlas.spot(other)) >= 38.0
     }
   }
 }

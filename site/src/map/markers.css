@@ -19,8 +19,9 @@ text { text-anchor: middle; font-size: 12.5px; font-weight: 700; fill: var(--ink
 }
 .cleared text { fill: #7f8a91; font-weight: 400 }
 
+.tag { --stone: #5d6870 }
 .backing { fill: white; stroke: var(--ink); stroke-width: 1.2 }
-.marker[aria-pressed="true"] .backing { fill: var(--gold); stroke-width: 3 }
+.marker[aria-pressed="true"] .backing { stroke: var(--gold); stroke-width: 7; paint-order: stroke; fill: var(--ink) }
 .share rect { fill: var(--stone) }
 .share text { fill: white; font-size: 12px }
 .share.absent rect { fill: color-mix(in srgb, var(--stone) 12%, white) }

@@ -25,7 +25,7 @@ pub view Marker(reach: Int, on.hover: Bool) {
     <circle class="ring" r={if @is_valley { 18 } else { 12 }}/>
     if @is_valley { <ValleyHead valley={reach}/> } else { <circle class="cairn" r="6"/> }
     if game.trip.notebook.shares_at(reach) is some(shares) {
-      <Tag shares={shares} drop={if @is_valley { 25 } else { 0 }}/>
+      if @is_valley { <ValleyTag shares={shares}/> } else { <Tag shares={shares}/> }
     }
   </g>
 }
@@ -71,15 +71,30 @@ view Pennant(color: Color, is_wrong: Bool) {
   </g>
 }
 
-view Tag(shares: Shares, drop: Int) {
-  <g class="tag" transform="translate(0 {drop})">
-    <rect class="backing" x="-35" y="-12" width="70" height="24" rx="7"/>
-    for color in Color.all {
-      left = if color == :blue { -32 } else { 1 }
-      <g class="share {color.name}" class.absent={shares.of(color) == 0}>
-        <rect x={left} y="-9" width="31" height="18" rx="4.5"/>
-        <text x={F64(left) + 15.5} y="4.5">"{shares.of(color)}%"</text>
-      </g>
-    }
+view Tag(shares: Shares) {
+  <g class="tag">
+    <rect class="backing" x="-18" y="-19" width="36" height="38" rx="6"/>
+    <Share class="blue" share={shares.blue} top={-16.5}/>
+    <Share class="red" share={shares.red} top={0.5}/>
+  </g>
+}
+
+// A valley has at most one color, so its tag is small enough to hang below it.
+view ValleyTag(shares: Shares) {
+  <g class="tag">
+    <rect class="backing" x="-18" y="12" width="36" height="21" rx="6"/>
+    <Share
+      class.blue={shares.blue > 0}
+      class.red={shares.red > 0}
+      share={shares.blue + shares.red}
+      top={14.5}
+    />
+  </g>
+}
+
+view Share(share: Int, top: F64, ...g) {
+  <g class="share" class.absent={share == 0} ...>
+    <rect x="-15.5" y={top} width="31" height="16" rx="4"/>
+    <text y={top + 12.3}>"{share}%"</text>
   </g>
 }
