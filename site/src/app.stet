@@ -5,6 +5,7 @@ import ./panel/counsel { Counsel }
 import ./panel/kit { Kit }
 import ./panel/log { Log }
 import ./panel/place { Place }
+import ./panel/timeline { Timeline }
 import ./panel/verdict { Verdict }
 
 view Page() {
@@ -18,7 +19,12 @@ view Page() {
     <main>
       <Chart/>
       <div class="panel">
-        if game.findings is some(findings) { <Verdict findings={findings}/> } else { <Kit/> }
+        if game.findings is some(findings) {
+          <Verdict findings={findings}/>
+          <Timeline/>
+        } else {
+          <Kit/>
+        }
         <Place/>
         if not game.trip.is_over { <Counsel/> }
         <Log/>

@@ -2,6 +2,7 @@
 import widgets/dialog
 import ./land/atlas { Atlas }
 import ./land/lanes
+import ./playback
 import ./rules/deal
 import ./rules/guide { Advice }
 import ./rules/stones { Color }
@@ -62,5 +63,6 @@ pub action ask_to_reveal() {
   @trip.finish()
   @advice = none
   @selected = @land.glacier.foot()
+  playback.begin()
   Window.focus("verdict")
 }

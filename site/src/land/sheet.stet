@@ -29,3 +29,6 @@ pub fn curve(points: [Point]) -> Text {
 
   path + "L{coordinates(points[points.size - 1])}"
 }
+
+// A number from 0 to 1 that looks random, but is always the same for the same `seed`.
+pub fn jitter(seed: Int) -> F64 { (F64(seed).sin() * 43758.5453).floor_mod(1.0) }

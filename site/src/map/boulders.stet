@@ -1,29 +1,29 @@
 // Stones on the map, of which there may be thousands.
-import ../land/rubble
-import ../land/sheet { Point }
-import ../rules/stones { Shares }
+import ../game
+import ../land/procession
+import ../land/rubble { Scatter }
+import ../land/sheet
+import ../playback
+import ../rules/bedrock { Bedrock }
 
-const stones_for_a_percent = 9
-
-pub view Boulders(blue: List<Point>, red: List<Point>, plain: List<Point>, ...g) {
+pub view Boulders(scatter: Scatter, ...g) {
   <g ...>
-    <path class="plain-stones" d={sheet.dots(plain)}/>
-    <path class="rims" d={sheet.dots(blue + red)}/>
-    <path class="red-stones" d={sheet.dots(red)}/>
-    <path class="blue-stones" d={sheet.dots(blue)}/>
+    <path class="plain-stones" d={sheet.dots(scatter.plain)}/>
+    <path class="rims" d={sheet.dots(scatter.blue + scatter.red)}/>
+    <path class="red-stones" d={sheet.dots(scatter.red)}/>
+    <path class="blue-stones" d={sheet.dots(scatter.blue)}/>
   </g>
 }
 
-// The rubble that starts the hunt, in the shares that were counted at the foot.
-pub view Rubble(snout: Point, shares: Shares) {
-  places = List.filled_by(100 * stones_for_a_percent, at => rubble.resting_place(snout, at))
-  blue_end = shares.blue * stones_for_a_percent
-  red_end = blue_end + shares.red * stones_for_a_percent
+// The stones on their way down, over the stain that each outcrop leaves along its lane.
+pub view Descent(rock: Bedrock) {
+  now = playback.boulders else return
 
-  <Boulders
-    class="rubble"
-    blue={places[..blue_end]}
-    red={places[blue_end..red_end]}
-    plain={places[red_end..]}
-  />
+  for valley, outcrop in rock key valley {
+    source = outcrop else continue
+    trail = procession.trail(game.ice_lanes[valley], playback.month)
+    <path class="trail {source.color.name}" d={sheet.curve(trail)}/>
+  }
+  <Boulders class="heap" scatter={now.at_foot}/>
+  <Boulders class="riding" scatter={now.on_ice}/>
 }

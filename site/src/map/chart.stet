@@ -1,14 +1,16 @@
 // The map: fixed scenery, under a layer that follows the game.
 import extra/zoomable { Zoomable }
 import ../game
+import ../land/rubble
 import ../land/sheet
-import ./boulders { Rubble }
+import ./boulders { Boulders, Descent }
 import ./hunches { Hunches }
 import ./markers { Marker }
 import ./scenery { Scenery }
 
 pub view Chart() {
   var hovered: Int? = none
+  live heap = rubble.heap(game.land.snout(), game.trip.notebook.samples[0].shares)
 
   <Zoomable label="Map of the glacier" class="chart" most={4.0}>
     <div class="layers">
@@ -17,7 +19,11 @@ pub view Chart() {
         if @hovered is some(reach) { <Catchment class="hovered" reach={reach}/> }
         <Catchment class="selected" reach={game.selected}/>
         if game.advice is some(advice) { <Hunches advice={advice}/> }
-        <Rubble snout={game.land.snout()} shares={game.trip.notebook.samples[0].shares}/>
+        if game.findings is some(findings) {
+          <Descent rock={findings.bedrock}/>
+        } else {
+          <Boulders class="rubble" scatter={@heap}/>
+        }
         for reach in 0..game.land.courses.size {
           <Marker reach={reach} on.hover={@hovered = if value { reach } else { none }}/>
         }

@@ -7,6 +7,7 @@ text { text-anchor: middle; font-size: 12.5px; font-weight: 700; fill: var(--ink
 .marker[aria-pressed="true"] .ring { opacity: 1; fill: var(--gold) }
 .marker:focus-visible .target { stroke: var(--ink); stroke-width: 2; stroke-dasharray: 4 3 }
 .cairn { fill: white; stroke: #47606f; stroke-width: 2.2 }
+.faint { opacity: 0.25 }
 
 .disc { fill: white; stroke: #b3c4cd; stroke-width: 1 }
 .arc { fill: none; stroke: color-mix(in srgb, var(--stone) 70%, white); stroke-width: 2.6 }
@@ -17,7 +18,7 @@ text { text-anchor: middle; font-size: 12.5px; font-weight: 700; fill: var(--ink
   stroke-linejoin: round;
   paint-order: stroke;
 }
-.cleared text { fill: #7f8a91; font-weight: 400 }
+.cleared text { fill: #66727a; font-weight: 400 }
 
 .tag { --stone: #5d6870 }
 .backing { fill: white; stroke: var(--ink); stroke-width: 1.2 }

@@ -23,7 +23,7 @@ pub view Marker(reach: Int, on.hover: Bool) {
   >
     <circle class="target" r={if @is_valley { 24 } else { 18 }}/>
     <circle class="ring" r={if @is_valley { 18 } else { 12 }}/>
-    if @is_valley { <ValleyHead valley={reach}/> } else { <circle class="cairn" r="6"/> }
+    if @is_valley { <ValleyHead valley={reach}/> } else { <circle class="cairn" class.faint={game.trip.is_over} r="6"/> }
     if game.trip.notebook.shares_at(reach) is some(shares) {
       if @is_valley { <ValleyTag shares={shares}/> } else { <Tag shares={shares}/> }
     }
@@ -57,7 +57,7 @@ fn may_hide(valley: Int, color: Color) -> Bool {
 view Crag(outcrop: Outcrop) {
   <g
     class="outcrop {outcrop.color.name}"
-    transform="scale({0.9 + 0.05 * F64(outcrop.grade.tenths)})"
+    transform="scale({0.8 + 0.04 * F64(outcrop.grade.tenths)})"
   >
     <path d="M-16 4L-11 -10L1 -16L13 -9L16 5L8 15L-8 15Z"/>
     <path class="facets" d="M-11 -10L-3 -1L13 -9M-3 -1L-8 15M-3 -1L16 5"/>
@@ -66,7 +66,7 @@ view Crag(outcrop: Outcrop) {
 
 // A flag that turns out to be wrong falls over.
 view Pennant(color: Color, is_wrong: Bool) {
-  <g transform="translate(13 5) rotate(28)">
+  <g transform="translate(16 7) rotate(20)">
     <path class="pennant {color.name}" class.wrong={is_wrong} d="M0 0V-36L25 -26L0 -16"/>
   </g>
 }

@@ -1,5 +1,5 @@
 h2 { outline: none }
 .effort { font-size: 0.875rem }
 .sources { display: grid; gap: 0.3rem; margin: 0; padding: 0; list-style: none }
-li { display: grid; grid-template-columns: 3.6rem 1fr auto; align-items: center; margin: 0 }
+li { display: grid; grid-template-columns: 4rem 1fr auto; align-items: center; margin: 0 }
 .link { justify-self: start; color: var(--stone-text); font-weight: 700 }

@@ -1,0 +1,42 @@
+// The centuries of stones that descend once the game is over. They're followed in *boulders*, each
+// of which stands for five stones. A valley numbers its boulders in the order that they fall.
+import ./stones { Color, Outcrop, Supply }
+
+pub const stones_in_a_boulder = 5
+pub const months_in_a_century = 1200
+pub const last_month = 7 * months_in_a_century
+
+// The time that the ice takes to move one step along a lane.
+pub const months_a_step = 90
+
+pub type Month = Int where 0 <= it <= last_month
+
+// How many boulders have fallen in a valley before this month.
+pub fn fallen(supply: Supply, month: Month) -> Size {
+  (month * supply).ceil_div(stones_in_a_boulder * months_in_a_century)
+}
+
+// How far a boulder has come down a lane of so many steps, in months of travel. It stops at the
+// end.
+pub fn travelled(supply: Supply, boulder: u16, steps: u16, month: Month) -> Int {
+  claim 0 <= result <= Int(steps) * months_a_step
+
+  fell = Int(boulder) * stones_in_a_boulder * months_in_a_century / supply
+  (month - fell).clamp(0, Int(steps) * months_a_step)
+}
+
+// However time is wound, a boulder is never further upstream at a later month than an earlier one.
+pub proof fn never_climbs(supply: Supply, boulder: u16, steps: u16, earlier: Month, later: Month) {
+  require earlier <= later
+  claim travelled(supply, boulder, steps, earlier) <= travelled(supply, boulder, steps, later)
+  claim fallen(supply, earlier) <= fallen(supply, later)
+}
+
+// An outcrop's boulders are spread evenly among the plain ones, starting with the first.
+pub fn color_of(boulder: u16, outcrop: Outcrop?) -> Color? {
+  claim result is none or result == outcrop?.color
+
+  source = try outcrop
+  tenths = source.grade.tenths
+  if Int(boulder) * tenths % 10 < tenths { source.color } else { none }
+}
