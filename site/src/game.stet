@@ -1,28 +1,68 @@
 // The game that's on the page, and what the player can do to it.
+import router
+import storage
 import widgets/dialog
-import ./land/atlas { Atlas }
+import ./journal { Journal, Moves, Puzzle }
+import ./land/atlas { Atlas, GlacierNumber }
 import ./land/lanes
 import ./playback
-import ./rules/deal
+import ./rules/deal { Level }
 import ./rules/guide { Advice }
 import ./rules/stones { Color }
 
-pub var land = Atlas(9)
+// A newcomer gets a glacier that has plenty of blue at its foot.
+const first_puzzle = Puzzle { number: 9, level: :trek }
+
+live saved = storage.slot("journal", Journal {}, on.outside_change: catch_up())
+
+pub var puzzle = linked_puzzle() else (@saved.value.games.last()?.puzzle else first_puzzle)
+pub live land = Atlas(@puzzle.number)
+pub live ice_lanes = lanes.lanes(@land)
 
 // The game as it was dealt, and as it stands now.
-var opening = deal.deal(@land.glacier, :trek, 9)
-pub var trip = @opening
+live opening = deal.deal(@land.glacier, @puzzle.level, @puzzle.number)
+pub var trip = saved_moves().replay(@opening)
+pub live findings = @trip.findings()
+pub live guides_stops = deal.guided_stops(@opening) else panic("the guide can solve every deal")
 
 // The reach that the panel describes.
 pub var selected = @land.glacier.foot()
 
 // What the guide has said about the notebook as it now stands, if she's been asked.
 pub var advice: Advice? = none
-pub var times_asked = 0
+pub var times_asked = saved_moves().times_asked
 
-pub live ice_lanes = lanes.lanes(@land)
-pub live findings = @trip.findings()
-pub live guides_stops = deal.guided_stops(@opening) else panic("the guide can solve every deal")
+// The address names the puzzle, so that it can be shared.
+task follow_puzzle {
+  restart on @puzzle
+
+  router.replace("?glacier={@puzzle.number}&level={@puzzle.level.name}")
+}
+
+fn linked_puzzle() -> Puzzle? {
+  number = try GlacierNumber.of(try (try router.query("glacier")).to_int())
+  Puzzle { number, level: Level.from_name(router.query("level") else "") else first_puzzle.level }
+}
+
+fn saved_moves() -> Moves { @saved.value.moves_in(@puzzle) }
+
+fn save() {
+  moves = Moves.of(@puzzle, @trip, @times_asked)
+  @saved.change(it => it.keep(moves))
+}
+
+fn resume() {
+  @trip = saved_moves().replay(@opening)
+  @times_asked = saved_moves().times_asked
+  @advice = none
+  playback.skip_to_end()
+}
+
+// Takes up the moves that another tab has made in this game.
+fn catch_up() {
+  moves = @saved.value.games.last_where(it => it.puzzle == @puzzle) else return
+  if moves != Moves.of(@puzzle, @trip, @times_asked) { resume() }
+}
 
 pub fn select(reach: Int) { @selected = reach }
 
@@ -30,39 +70,43 @@ pub fn count_here() {
   if not @trip.can_count(@selected) { return }
   @trip.count(@selected)
   @advice = none
+  save()
+}
+
+pub fn toggle_flag(color: Color) {
+  @trip.toggle_flag(@selected, color)
+  save()
 }
 
 pub fn ask_guide() {
   if @advice is none {
     @advice = @trip.advice()
     @times_asked += 1
+    save()
   }
 
   if @advice?.suggestion is some(it) and @trip.can_count(it.reach) { @selected = it.reach }
 }
 
-pub fn toggle_flag(color: Color) { @trip.toggle_flag(@selected, color) }
-
 pub action ask_to_reveal() {
   skip if running
 
   spare = Color.all.sum(color => @trip.flags_left(color))
-  if spare > 0 {
-    detail = "You still have {spare.with_noun("flag", "flags")} to plant."
-    title = "Reveal the outcrops now?"
-    if not await dialog.confirm(
-      title,
-      detail: detail,
-      accept: "Reveal anyway",
-      decline: "Keep looking",
-    ) {
-      return
-    }
-  }
+  if spare > 0 and not await confirm_early_reveal(spare) { return }
 
   @trip.finish()
   @advice = none
   @selected = @land.glacier.foot()
+  save()
   playback.begin()
   Window.focus("verdict")
+}
+
+fn confirm_early_reveal(spare_flags: Int) -> Bool {
+  await dialog.confirm(
+    "Reveal the outcrops now?",
+    detail: "You still have {spare_flags.with_noun("flag", "flags")} to plant.",
+    accept: "Reveal anyway",
+    decline: "Keep looking",
+  )
 }

@@ -5,7 +5,8 @@ import ./rules/descent { Month, last_month }
 
 const months_a_second = 360.0
 
-var elapsed = 0.0
+// A finished game that's opened again shows the last year.
+var elapsed = F64(last_month)
 pub var is_playing = false
 
 pub live month: Month = @elapsed.to_int_clamped(0, last_month)
@@ -16,9 +17,11 @@ pub live boulders = game.findings.map(it => {
 
 // Someone who has asked for less motion gets the last year, and can play it if they choose.
 pub fn begin() {
-  @is_playing = not Window.matches_media("(prefers-reduced-motion: reduce)")
-  @elapsed = if @is_playing { 0.0 } else { F64(last_month) }
+  skip_to_end()
+  if not Window.matches_media("(prefers-reduced-motion: reduce)") { play_or_pause() }
 }
+
+pub fn skip_to_end() { go_to(last_month / 12) }
 
 pub fn play_or_pause() {
   if @month == last_month { @elapsed = 0.0 }
@@ -31,7 +34,7 @@ pub fn go_to(year: Int) {
 }
 
 task advance {
-  run while @is_playing and game.trip.is_over
+  run while @is_playing
 
   var last_frame = await Window.next_frame()
   while @month < last_month {

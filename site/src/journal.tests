@@ -1,0 +1,20 @@
+import ./rules/samples { five_valleys, three_outcrops }
+
+fn stroll(number: Int) -> Puzzle { Puzzle { number, level: :stroll } }
+
+test "any moves replay to a game, which saves and replays as itself" (moves: Moves) {
+  opening = Expedition(five_valleys(), three_outcrops(), 3)
+  trip = moves.replay(opening)
+  expect Moves.of(moves.puzzle, trip, 0).replay(opening) == trip
+}
+
+test "the journal keeps the twenty latest games, once each" {
+  var journal = Journal {}
+  for number in 1..=21 {
+    journal.keep(Moves { puzzle: stroll(number), stops: [number] })
+  }
+
+  journal.keep(Moves { puzzle: stroll(5), stops: [0] })
+  expect journal.games.size == 20
+  expect [1, 2, 5].map(number => journal.moves_in(stroll(number)).stops) == [[], [2], [0]]
+}
