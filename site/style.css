@@ -22,16 +22,12 @@
 /* The map is as large as the window's height allows, with the panel beside it. */
 .page {
   --panel-width: 22.5rem;
-  --map-width: max(34rem, (100dvh - 5.75rem) * 1000 / 820);
+  --map-width: max(34rem, (100dvh - 6rem) * 1000 / 820);
   max-width: calc(var(--map-width) + var(--panel-width) + 3rem);
   margin-inline: auto;
   padding: 0 1rem 1rem;
 }
 
-.masthead { display: flex; align-items: center; justify-content: space-between; gap: 1rem; min-height: 4.6rem }
-.masthead hgroup { display: grid; gap: 0 }
-h1 { font-size: 1.7rem; letter-spacing: -0.01em }
-h1 em { color: light-dark(#1554cc, #85b2ff) }
 h2 { font-size: 1.25rem }
 
 main { display: grid; grid-template-columns: minmax(0, 1fr) var(--panel-width); align-items: start; gap: 1rem }
@@ -42,8 +38,6 @@ main { display: grid; grid-template-columns: minmax(0, 1fr) var(--panel-width); 
 
 @media (width < 56rem) {
   .page { padding-inline: 0.6rem }
-  .masthead { flex-wrap: wrap; gap: 0.5rem; padding-block: 0.7rem }
-  h1 { font-size: 1.45rem }
   main { grid-template-columns: minmax(0, 1fr); gap: 0.75rem }
   .chart { position: relative; top: 0 }
 }

@@ -1,6 +1,8 @@
 import widgets/dialog
+import widgets/toasts
 import ./game
 import ./map/chart { Chart }
+import ./masthead { Masthead }
 import ./panel/counsel { Counsel }
 import ./panel/kit { Kit }
 import ./panel/log { Log }
@@ -10,12 +12,7 @@ import ./panel/verdict { Verdict }
 
 view Page() {
   <div class="page">
-    <header class="masthead">
-      <hgroup>
-        <h1>"Where the " <em>"Blue Boulders"</em> " Began"</h1>
-        <p>"Count stones on the ice, and trace the rare ones back to their valleys."</p>
-      </hgroup>
-    </header>
+    <Masthead/>
     <main>
       <Chart/>
       <div class="panel">
@@ -31,5 +28,6 @@ view Page() {
       </div>
     </main>
     <dialog.ConfirmDialog/>
+    <toasts.ToastList/>
   </div>
 }

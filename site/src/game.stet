@@ -64,6 +64,24 @@ fn catch_up() {
   if moves != Moves.of(@puzzle, @trip, @times_asked) { resume() }
 }
 
+// A number that isn't in the journal, so that its game is a new one.
+pub fn unvisited_number() -> GlacierNumber {
+  loop {
+    number = 1 + Random.below(atlas.last_number)
+    is_visited = @saved.value.games.any(moves => moves.puzzle.number == number)
+    if not is_visited and number != @puzzle.number { return number }
+  }
+}
+
+pub fn set_out(next: Puzzle) {
+  @puzzle = next
+  @selected = @land.glacier.foot()
+  resume()
+  save()
+}
+
+pub fn go_to_next() { set_out(Puzzle { ..@puzzle, number: unvisited_number() }) }
+
 pub fn select(reach: Int) { @selected = reach }
 
 pub fn count_here() {

@@ -16,7 +16,9 @@ const supplies: List<Supply> = [30, 40, 50, 60, 70, 80, 90]
 
 const marker_spacing = 38.0
 
-pub type GlacierNumber = Int where 1 <= it <= 99_999
+pub const last_number = 99_999
+
+pub type GlacierNumber = Int where 1 <= it <= last_number, "Choose a number from 1 to 99,999."
 
 // Each reach's course runs downstream, and ends just short of the next junction.
 pub data Atlas { number: GlacierNumber, glacier: Glacier, courses: List<List<Node>> }

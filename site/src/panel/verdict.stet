@@ -18,6 +18,9 @@ pub view Verdict(findings: Findings) {
         if outcrop is some(it) { <Source valley={valley} outcrop={it}/> }
       }
     </ul>
+    <button class="primary" on.click={game.go_to_next()}>
+      "Next glacier"<Icon name={icons.arrow_right}/>
+    </button>
   </section>
 }
 

@@ -1,0 +1,40 @@
+// The title, the goal, and the ways to another game.
+import browser
+import icons { Icon }
+import router
+import widgets/toasts
+import ./game
+import ./setting_out { SettingOut }
+
+action copy_link() {
+  skip if running
+
+  if await Clipboard.write("{window.origin}{router.url}") {
+    toasts.show("Link copied. It opens this puzzle, without your counts.", kind: :success)
+  } else {
+    toasts.show("This browser wouldn’t copy it. Share the page’s address instead.", kind: :error)
+  }
+}
+
+pub view Masthead() {
+  var is_choosing = false
+  live level = game.puzzle.level
+
+  <header class="masthead">
+    <hgroup>
+      <h1>"Where the " <em>"Blue Boulders"</em> " Began"</h1>
+      <p class="goal">
+        "Thirty valleys feed glacier {game.puzzle.number}. "
+        <b class="blue">{@level.blue.with_noun("blue outcrop", "blue outcrops")}</b>
+        " and "
+        <b class="red">"{@level.red} red"</b>
+        " hide among them. Count stones on the ice to find which."
+      </p>
+    </hgroup>
+    <div class="tools">
+      <button class="ghost" on.click={copy_link()}><Icon name={icons.link}/>"Copy link"</button>
+      <button on.click={@is_choosing = true}><Icon name={icons.map}/>"New glacier"</button>
+    </div>
+  </header>
+  if @is_choosing { <SettingOut on.close={@is_choosing = false}/> }
+}
