@@ -31,7 +31,7 @@
 h2 { font-size: 1.25rem }
 
 main { display: grid; grid-template-columns: minmax(0, 1fr) var(--panel-width); align-items: start; gap: 1rem }
-.chart { position: sticky; top: 1rem; overflow: hidden; border-radius: 12px; box-shadow: 0 1px 6px #0004 }
+.chart { position: sticky; top: 1rem; overflow: clip; border-radius: 12px; box-shadow: 0 1px 6px #0004 }
 .panel { display: grid; grid-template-columns: minmax(0, 1fr); gap: 0.75rem }
 .panel small { color: var(--muted-foreground); font-size: 0.8rem }
 .panel .card { display: grid; grid-template-columns: minmax(0, 1fr); gap: 0.6rem; padding: 0.85rem 1rem }

@@ -1,6 +1,8 @@
 import widgets/dialog
 import widgets/toasts
 import ./game
+import ./help { FirstStep }
+import ./keys
 import ./map/chart { Chart }
 import ./masthead { Masthead }
 import ./panel/counsel { Counsel }
@@ -11,7 +13,7 @@ import ./panel/timeline { Timeline }
 import ./panel/verdict { Verdict }
 
 view Page() {
-  <div class="page">
+  <div class="page" on.keydown={keys.hear_shortcut(event)}>
     <Masthead/>
     <main>
       <Chart/>
@@ -25,6 +27,7 @@ view Page() {
         <Place/>
         if not game.trip.is_over { <Counsel/> }
         <Log/>
+        if game.trip.stops_left() == game.trip.stops and not game.trip.is_over { <FirstStep/> }
       </div>
     </main>
     <dialog.ConfirmDialog/>

@@ -4,6 +4,7 @@ import icons { Icon }
 import router
 import widgets/toasts
 import ./game
+import ./help { Help }
 import ./setting_out { SettingOut }
 
 action copy_link() {
@@ -18,6 +19,7 @@ action copy_link() {
 
 pub view Masthead() {
   var is_choosing = false
+  var is_helping = false
   live level = game.puzzle.level
 
   <header class="masthead">
@@ -32,9 +34,13 @@ pub view Masthead() {
       </p>
     </hgroup>
     <div class="tools">
+      <button class="ghost" on.click={@is_helping = true}>
+        <Icon name={icons.book_open}/>"How to play"
+      </button>
       <button class="ghost" on.click={copy_link()}><Icon name={icons.link}/>"Copy link"</button>
       <button on.click={@is_choosing = true}><Icon name={icons.map}/>"New glacier"</button>
     </div>
   </header>
   if @is_choosing { <SettingOut on.close={@is_choosing = false}/> }
+  if @is_helping { <Help on.close={@is_helping = false}/> }
 }

@@ -1,5 +1,6 @@
 // The places where a player can stop, and the counts that have been made there.
 import ../game
+import ../keys
 import ../land/sheet
 import ../rules/stones { Color, Outcrop, Shares }
 
@@ -18,6 +19,7 @@ pub view Marker(reach: Int, on.hover: Bool) {
     tabindex={if game.selected == reach { 0 } else { -1 }}
     on.click={game.select(reach)}
     on.keydown.enter={game.select(reach)}
+    on.keydown={keys.hear_arrow(event)}
     on.pointerenter={on.hover(not event.touch)}
     on.pointerleave={on.hover(false)}
   >

@@ -1,3 +1,4 @@
+.place { outline: none }
 .about { min-height: 2lh; font-size: 0.875rem }
 .outcome { display: grid; align-items: center; min-height: 2.9rem }
 

@@ -13,7 +13,7 @@ pub view Place() {
   live reach = game.selected
   live shares = game.trip.notebook.shares_at(@reach)
 
-  <section class="card place" aria-labelledby="place-name">
+  <section class="card place" aria-labelledby="place-name" tabindex="-1">
     <hgroup>
       <h2 id="place-name">{game.land.name(@reach)}</h2>
       <p class="about">{describe(@ice, @reach)}</p>

@@ -1,0 +1,81 @@
+// How to play.
+import widgets/dialog
+import widgets/shortcuts
+import ./keys
+
+pub view Help(on.close) {
+  <dialog.Dialog class="help" aria-label="How to play" on.close={on.close()}>
+    <h2 tabindex="-1" autofocus>"How to play"</h2>
+    <ol>
+      <li>
+        <strong>"Count. "</strong>
+        "Pick a circle on the ice, and spend a stop to see what share of its rubble is blue, red or "
+        "plain. Stones only travel downstream, so a count tells you of the valleys above it."
+      </li>
+      <li>
+        <strong>"Flag. "</strong>
+        "Pick a valley that you suspect, and plant a flag of that color. Flags cost no stops."
+      </li>
+      <li>
+        <strong>"Reveal. "</strong>"See how you did, and watch seven centuries of stones come down."
+      </li>
+    </ol>
+    <h3>"Reading a trace"</h3>
+    <Dilution/>
+    <ul>
+      <li>
+        "A valley’s number is the stones that it sheds in a century. A small outcrop colors 20% of "
+        "them, a fair one 50% and a rich one 80%. No valley has two."
+      </li>
+      <li>"Blue and red shares are rounded up, so 0% means that there’s none upstream."</li>
+      <li>"A valley loses its blue or red arc when a count below it finds none of that color."</li>
+    </ul>
+    <h3>"Keys"</h3>
+    <p>"Tab to the selected circle, and the arrows walk up and down the ice."</p>
+    <shortcuts.Sheet commands={keys.commands}/>
+    <footer><button class="primary" on.click={on.close()}>"Back to the ice"</button></footer>
+  </dialog.Dialog>
+}
+
+// Two glaciers that leave the same trace.
+view Dilution() {
+  <div class="dilution">
+    <figure>
+      <svg viewBox="0 0 220 96" aria-hidden="true">
+        <path class="stream" d="M20 24Q50 66 96 66H196M84 24Q96 66 130 66"/>
+        <path class="stain" d="M84 24Q96 62 130 63H196"/>
+        <Head x={20} supply={40}/>
+        <Head x={84} supply={60} class="blue"/>
+        <text x="178" y="48">"12%"</text>
+      </svg>
+      <figcaption>"A small outcrop nearby: 12 of 100"</figcaption>
+    </figure>
+    <figure>
+      <svg viewBox="0 0 220 96" aria-hidden="true">
+        <path class="stream" d="M20 24Q30 66 70 66H196M66 24Q76 66 106 66M112 24Q122 66 152 66"/>
+        <path class="stain" d="M20 24Q30 68 70 69H196"/>
+        <Head x={20} supply={30} class="blue"/>
+        <Head x={66} supply={80}/>
+        <Head x={112} supply={90}/>
+        <text x="178" y="48">"12%"</text>
+      </svg>
+      <figcaption>"A rich one far up: 24 of 200"</figcaption>
+    </figure>
+  </div>
+}
+
+view Head(x: Int, supply: Int, ...g) {
+  <g class="source" ...>
+    <circle cx={x} cy="22" r="13"/>
+    <text x={x} y="26.5">"{supply}"</text>
+  </g>
+}
+
+// Shown until the first stop has been made.
+pub view FirstStep() {
+  <p class="first-step">
+    <strong>"Where to begin? "</strong>
+    "Pick a circle where a big branch comes in, and count its stones. If none is blue, you can "
+    "forget blue in every valley above it."
+  </p>
+}

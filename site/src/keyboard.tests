@@ -1,0 +1,48 @@
+import test_tabs { BrowserTab, css, open_tab }
+import ./playing { count, pick, texts, win }
+
+with test_tabs
+
+fn after(tab: BrowserTab, key: Str) -> Text {
+  tab.press(key)
+  texts(tab, ".place h2")[0]
+}
+
+test "the arrows walk the ice, and stop at its ends" {
+  tab = open_tab("/")
+  tab.focus(css("#place-58"))
+  expect after(tab, "down") == "The foot"
+  expect after(tab, "up") == "Dove to Zephyr"
+  expect after(tab, "right") == "Zephyr"
+  expect after(tab, "right") == "Zephyr"
+  expect after(tab, "left") == "Yarrow"
+  expect after(tab, "down") == "Vole to Yarrow"
+  expect after(tab, "left") == "Vole and Wolf"
+  expect tab.is_focused(css("#place-51"))
+}
+
+test "letters count, flag and ask, but do no more than the buttons can" {
+  tab = open_tab("/")
+  for key in ["c", "b"] { tab.press(key) }
+  expect texts(tab, ".stops strong") == ["10 stops left"] and count(tab, ".pennant") == 0
+  pick(tab, "Jay")
+  for key in ["c", "c", "r"] { tab.press(key) }
+  expect texts(tab, ".stops strong, .planted.red") == ["9 stops left", "Jay"]
+  tab.press("b")
+  expect texts(tab, ".planted.blue") == ["Jay"]
+  tab.press("g")
+  expect count(tab, ".saying") == 1
+}
+
+test "letters do nothing under a dialog, or once the game is over" {
+  tab = open_tab("/")
+  pick(tab, "Jay")
+  tab.click("How to play")
+  tab.press("c")
+  tab.click("Back to the ice")
+  expect texts(tab, ".stops strong") == ["10 stops left"] and count(tab, ".first-step") == 1
+
+  win(tab)
+  tab.press("g")
+  expect count(tab, ".fan, .first-step") == 0
+}
