@@ -14,7 +14,7 @@
   --ink: #1f2d36;
 }
 
-:root { background: light-dark(#f5f1e8, #161c21) }
+:root { background: light-dark(#f5f1e8, #0e0d0b) }
 
 .blue { --stone: var(--blue); --stone-text: light-dark(#1554cc, #85b2ff) }
 .red { --stone: var(--red); --stone-text: light-dark(#b92f19, #ff9580) }
@@ -40,4 +40,11 @@ main { display: grid; grid-template-columns: minmax(0, 1fr) var(--panel-width); 
   .page { padding-inline: 0.6rem }
   main { grid-template-columns: minmax(0, 1fr); gap: 0.75rem }
   .chart { position: relative; top: 0 }
+  .playing .place { order: -1 }
+}
+
+/* A phone that's upright has room to keep the map in view while the panel scrolls under it. */
+@media (width < 36rem) and (height > 42rem) {
+  :root { scroll-padding-top: 84vw }
+  .chart { position: sticky; z-index: 5; margin-inline: -0.6rem; border-radius: 0 }
 }

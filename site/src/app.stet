@@ -16,8 +16,8 @@ view Page() {
   <div class="page" on.keydown={keys.hear_shortcut(event)}>
     <Masthead/>
     <main>
-      <Chart/>
-      <div class="panel">
+      <Chart key={game.puzzle}/>
+      <div class="panel" class.playing={not game.trip.is_over}>
         if game.findings is some(findings) {
           <Verdict findings={findings}/>
           <Timeline/>

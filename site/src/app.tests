@@ -1,4 +1,4 @@
-import test_tabs { css, open_tab }
+import test_tabs { css, open_blank_tab, open_tab }
 import ./playing { count, count_at, flag, pick, texts, win }
 
 with test_tabs
@@ -147,4 +147,27 @@ test "the notebook lists each count, sorts, and leads back to its place" {
   expect texts(tab, ".log td .link") == ["Jay", "The foot", "Lark to Yarrow"]
   tab.click("Go to Lark to Yarrow")
   expect texts(tab, ".place h2") == ["Lark to Yarrow"]
+}
+
+test "the page fits a phone, where a tap picks a place and its count is in reach" {
+  set_time_limit(120s)
+  tab = open_blank_tab()
+  tab.add_touch_screen()
+  tab.resize(375, 740)
+  tab.visit("/")
+  tab.tap(css("#place-13"))
+  button = tab.bounding_box("Count stones here")
+  expect button.y + button.height <= 740.0
+  tab.tap("Count stones here")
+  expect texts(tab, ".reading .share") == ["50%", "0%", "50%"]
+  expect not tab.overflows_horizontally(css("html"))
+  win(tab)
+  expect not tab.overflows_horizontally(css("html"))
+}
+
+test "nothing panics under random use" {
+  set_time_limit(120s)
+  tab = open_tab("/")
+  tab.set_frame_rate(1)
+  tab.run_random_steps(60)
 }

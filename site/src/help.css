@@ -1,5 +1,4 @@
 .help { width: min(38rem, 100vw - 2rem); max-width: none }
-h2 { outline: none }
 h3 { font-size: 1.1rem }
 li { margin-block: 0.25rem }
 

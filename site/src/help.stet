@@ -1,11 +1,17 @@
 // How to play.
+import icons { Icon }
 import widgets/dialog
 import widgets/shortcuts
 import ./keys
 
 pub view Help(on.close) {
   <dialog.Dialog class="help" aria-label="How to play" on.close={on.close()}>
-    <h2 tabindex="-1" autofocus>"How to play"</h2>
+    <header class="row">
+      <h2>"How to play"</h2>
+      <button class="ghost icon end" aria-label="Close" on.click={on.close()}>
+        <Icon name={icons.x}/>
+      </button>
+    </header>
     <ol>
       <li>
         <strong>"Count. "</strong>

@@ -1,6 +1,7 @@
 .marker { cursor: pointer; outline: none }
 text { text-anchor: middle; font-size: 12.5px; font-weight: 700; fill: var(--ink) }
 
+.name, .pennant { pointer-events: none }
 .target { fill: transparent }
 .ring { fill: none; stroke: var(--ink); stroke-width: 3; opacity: 0 }
 .marker:hover .ring { opacity: 0.4 }
@@ -36,6 +37,10 @@ text { text-anchor: middle; font-size: 12.5px; font-weight: 700; fill: var(--ink
 @media (prefers-reduced-motion: no-preference) {
   .pennant { transition: rotate 600ms 300ms }
   .pennant, .outcrop, .backing, .share { animation: pop 350ms cubic-bezier(0.3, 1.6, 0.6, 1) }
+}
+
+@media (width < 36rem) {
+  .body { scale: 1.3 }
 }
 
 @keyframes pop { from { scale: 0.2 } }

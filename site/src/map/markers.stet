@@ -23,16 +23,18 @@ pub view Marker(reach: Int, on.hover: Bool) {
     on.pointerenter={on.hover(not event.touch)}
     on.pointerleave={on.hover(false)}
   >
-    <circle class="target" r={if @is_valley { 24 } else { 18 }}/>
-    <circle class="ring" r={if @is_valley { 18 } else { 12 }}/>
-    if @is_valley {
-      <ValleyHead valley={reach}/>
-    } else {
-      <circle class="cairn" class.faint={game.trip.is_over} r="6"/>
-    }
-    if game.trip.notebook.shares_at(reach) is some(shares) {
-      if @is_valley { <ValleyTag shares={shares}/> } else { <Tag shares={shares}/> }
-    }
+    <g class="body">
+      <circle class="target" r={if @is_valley { 24 } else { 18 }}/>
+      <circle class="ring" r={if @is_valley { 18 } else { 12 }}/>
+      if @is_valley {
+        <ValleyHead valley={reach}/>
+      } else {
+        <circle class="cairn" class.faint={game.trip.is_over} r="6"/>
+      }
+      if game.trip.notebook.shares_at(reach) is some(shares) {
+        if @is_valley { <ValleyTag shares={shares}/> } else { <Tag shares={shares}/> }
+      }
+    </g>
   </g>
 }
 

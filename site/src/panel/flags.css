@@ -1,5 +1,5 @@
-.flags { display: flex; flex-wrap: wrap; gap: 0.35rem; margin: 0; padding: 0; list-style: none }
-li { flex: 1; margin: 0; border: 1.5px dashed var(--stone-text); border-radius: 8px; font-size: 0.875rem }
+.flags { display: grid; grid-template-columns: repeat(auto-fit, minmax(28%, 1fr)); gap: 0.35rem; margin: 0; padding: 0; list-style: none }
+li { margin: 0; border: 1.5px dashed var(--stone-text); border-radius: 8px; font-size: 0.875rem }
 .spare, .planted button { display: flex; align-items: center; justify-content: center; gap: 0.3rem; padding: 0.25rem 0.4rem }
 .spare { color: var(--stone-text) }
 .planted { border: 1.5px solid var(--stone); background: var(--stone) }

@@ -1,5 +1,11 @@
 .place { outline: none }
 .about { min-height: 2lh; font-size: 0.875rem }
+/* Under the map, the buttons come before the tray, so that they're in reach without scrolling. */
+@media (width < 56rem) {
+  .about { min-height: 0 }
+  .place :global(.tray) { order: 1 }
+}
+
 .outcome { display: grid; align-items: center; min-height: 2.9rem }
 
 .reading { display: grid; grid-template-columns: 1fr 1fr auto; gap: 0.5rem; margin: 0 }
