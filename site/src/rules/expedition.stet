@@ -69,6 +69,12 @@ pub fn Expedition.flags_left(self, color: Color) -> Int {
 }
 
 pub fn Expedition.can_count(self, reach: Int) -> Bool {
+  claim result
+    == (not @is_over
+      and 0 <= reach < @loads.size
+      and @notebook.samples.size <= @stops
+      and every it in @notebook.samples { it.reach != reach })
+
   is_new = @notebook.glacier.has(reach) and not @notebook.has_sampled(reach)
   is_new and not @is_over and @stops_left() > 0
 }
@@ -108,6 +114,14 @@ pub fn Expedition.finish(edit self) { @is_over = true }
 
 pub fn Expedition.findings(self) -> Findings? {
   claim (result is none) == not @is_over
+  claim if result is some(it) { it.bedrock == @bedrock and it.loads == @loads }
+
+  // An outcrop is found by a flag of its own color, in its own valley.
+  claim if result is some(it) {
+    it.found == range_list(0, @flags.size).count(valley => {
+      @flags[valley] is not none and @flags[valley] == @bedrock[valley]?.color
+    })
+  }
 
   if not @is_over { return none }
   var found = 0
