@@ -12,6 +12,8 @@ test "the page opens on the count at the foot" {
   expect texts(tab, ".reading dd") == ["4%", "54–71 stones", "1%", "1–17 stones", "95%"]
   expect texts(tab, ".stops strong") == ["10 stops left"]
   expect (count(tab, ".marker"), count(tab, ".head"), count(tab, ".tag")) == (59, 30, 1)
+  expect texts(tab, "#place-13 text") == ["30", "Jay"]
+  expect texts(tab, ".supply").sum(supply => supply.to_int() else 0) == 1780
 }
 
 test "looking at a place is free, and tints the ice that flows to it" {
@@ -130,7 +132,7 @@ test "afterward, each junction shows its sums" {
   expect texts(tab, ".sums dd") == ["15 + 40 = 55", "0 + 14 = 14", "535 + 686 = 1,221"]
   expect texts(tab, ".inlets") == ["The sums add Dove to Kite + Lark to Yarrow."]
   pick(tab, "Yarrow")
-  expect texts(tab, ".sums dd") == ["40", "0", "10"]
+  expect texts(tab, ".sums dd") == ["40", "0", "10"] and count(tab, ".tray .blue") == 80
 }
 
 test "the notebook lists each count, sorts, and leads back to its place" {

@@ -1,5 +1,5 @@
-import test_tabs { open_tab }
-import ./playing { count, count_at, flag, texts, win }
+import test_tabs { css, open_tab }
+import ./playing { count, count_at, flag, spot_of, texts, win }
 
 with test_tabs
 
@@ -9,7 +9,7 @@ test "following the guide finds every outcrop" {
     tab.click("Ask the guide")
     place = texts(tab, ".place h2")[0]
     expect texts(tab, ".saying")[0].starts_with("{place} should tell us the most.")
-    expect count(tab, ".beacon") == 1
+    expect tab.attribute(css("#beacon"), "transform") == "translate({spot_of(tab, place)})"
     tab.click("Count stones here")
 
     // Her advice was about the old notebook, so it goes.
@@ -42,6 +42,10 @@ test "the guide's odds are the ones that the counts leave" {
   expect texts(other, ".saying")[0]
     .ends_with("Blue is about 50% likely there, and red is ruled out.")
   expect count(other, ".fan.blue") == 3 and count(other, ".fan[data-valley=Kite]") == 0
+  for (valley, radius) in [("Yarrow", 45), ("Ibex", 36), ("Jay", 36)] {
+    fan = other.attribute(css(".fan[data-valley={valley}]"), "transform")
+    expect fan == "translate({spot_of(other, valley)}) scale({radius})"
+  }
 }
 
 test "the guide pays no heed to flags, and asking twice counts once" {

@@ -16,6 +16,12 @@ pub fn texts(tab: BrowserTab, selector: Str) -> List<Text> { tab.texts(css(selec
 
 pub fn count(tab: BrowserTab, selector: Str) -> Int { tab.count(css(selector)) }
 
+// Where a marker is drawn, as "x y".
+pub fn spot_of(tab: BrowserTab, place: Str) -> Text {
+  transform = tab.attribute(css(".marker[aria-label='{place}']"), "transform") else ""
+  transform.replace("translate(", "").replace(")", "")
+}
+
 pub fn flag(tab: BrowserTab, valley: Str, color: Str) {
   pick(tab, valley)
   tab.click("Flag {color}")

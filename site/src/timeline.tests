@@ -1,5 +1,5 @@
 import test_tabs { BrowserTab, css, open_tab, wait }
-import ./playing { count, texts, win }
+import ./playing { count, spot_of, texts, win }
 
 with test_tabs
 
@@ -55,6 +55,7 @@ test "once the ice is full, a century brings the foot's whole load" {
   expect dots(tab, ".heap .blue-stones") + dots(tab, ".riding .blue-stones") == 77
   expect dots(tab, ".heap .red-stones") + dots(tab, ".riding .red-stones") == 20
   expect (count(tab, ".trail.blue"), count(tab, ".trail.red")) == (2, 1)
+  expect (tab.attribute(css(".trail.red"), "d") else "").starts_with("M{spot_of(tab, "Vole")}Q")
 }
 
 test "the rubble at the start has the shares of the count at the foot" {
