@@ -50,3 +50,38 @@ test "a broken link or journal gives the first game" {
   expect tab.address() == "/?glacier=9&level=trek"
   expect texts(tab, ".stops strong") == ["10 stops left"]
 }
+
+// puzzles.tests records many more deals, but not by way of the page.
+test "a link opens the outcrops that it always did" {
+  set_time_limit(120s)
+  (query, valleys) = each(
+    ("glacier=9&level=stroll", "Echo Hare"),
+    ("glacier=9&level=survey", "Crow Echo Ibex Owl Yarrow"),
+    ("glacier=48262&level=trek", "Alder Crow Pika"),
+    ("glacier=99999", "Cairn Elk Quartz"),
+  )
+  tab = open_tab("/?{query}")
+  tab.click("Reveal the outcrops")
+  tab.click("Reveal anyway")
+  expect texts(tab, ".sources .link").join(" ") == valleys
+}
+
+test "a game that the first version saved opens as it was left" {
+  tab = open_blank_tab()
+  tab.store(
+    :local,
+    "journal",
+    `{"games": [{"puzzle": {"number": 9, "level": "stroll"}, "stops": [11, 40], "times_asked": 2,`
+      + `"flags": [null, null, null, null, null, null, null, "red"], "is_over": false}]}`,
+  )
+  tab.visit("/")
+  expect texts(tab, ".log td .link") == ["The foot", "Hare", "Ibex to Kite"]
+  expect texts(tab, ".log .blue strong") == ["1%", "20%", "0%"]
+  expect texts(tab, ".stops strong, .flags li") == ["7 stops left", "Blue?", "Echo"]
+
+  flag(tab, "Hare", "blue")
+  tab.click("Reveal the outcrops")
+  expect texts(tab, "#verdict") == ["You found every outcrop!"]
+  expect texts(tab, ".effort")
+    == ["You made 2 stops, and asked the guide 2 times. Alone, she’d have made 3."]
+}
