@@ -18,6 +18,14 @@ const spare_stops = 2
 // The same seed and level always give the same game. A deal is thrown back unless the guide can
 // solve it, so none needs a lucky guess.
 pub fn deal(glacier: Glacier, level: Level, seed: Int) -> Expedition {
+  // The guide's trial run leaves no mark on the game that's handed over.
+  claim result.notebook.glacier == glacier and result.stops_left() == level.stops
+  claim not result.is_over and every flag in result.flags { flag is none }
+  claim result.notebook.wanted == Wanted { blue: level.blue, red: level.red }
+
+  // This holds only because each deal is checked below.
+  claim guided_stops(result) is some(used) and used + 2 <= level.stops
+
   var rng = random.stream(seed, Int(level) + 1)
   loop {
     trip = Expedition(glacier, hide(edit rng, glacier.valley_count(), level), level.stops)
@@ -38,8 +46,15 @@ pub fn guided_stops(take trip: Expedition) -> Int? {
 }
 
 fn hide(edit rng: Rng, valley_count: Size, level: Level) -> Bedrock {
+  claim result.count(outcrop => outcrop?.color == :blue) == level.blue
+  claim result.count(outcrop => outcrop?.color == :red) == level.red
+
   var rock: Bedrock = List.filled(valley_count, none)
   for at in 0..level.blue + level.red {
+    invariant rock.count(outcrop => outcrop?.color == :blue) == min(at, level.blue)
+    invariant rock.count(outcrop => outcrop?.color == :red) == max(at - level.blue, 0)
+    invariant every later in at..rock.size { rock[later] is none }
+
     grade = Grade.all[rng.below(Grade.all.size)]
     rock[at] = Outcrop { color: if at < level.blue { :blue } else { :red }, grade }
   }

@@ -19,6 +19,12 @@ pub type Expedition {
   claim @flags.size == @bedrock.size
   // The count at the foot is free, and each other one takes a stop.
   claim 1 <= @notebook.samples.size <= @stops + 1
+  // No place is paid for twice.
+  claim every later in 0..@notebook.samples.size {
+    every earlier in 0..later {
+      @notebook.samples[earlier].reach != @notebook.samples[later].reach
+    }
+  }
   // Every count in the notebook is true.
   claim every it in @notebook.samples {
     @notebook.glacier.has(it.reach) and it == sample(@loads, it.reach)
@@ -34,20 +40,39 @@ pub type Expedition {
   claim every color: Color {
     @flags.count(flag => flag == color) <= @notebook.wanted.of(color)
   }
+  // A finished game stays just as it ended.
+  claim every method {
+    if old @is_over { identical(self, old self) }
+  }
+  // No move shifts an outcrop, adds a stop or rubs out a count.
+  claim every method {
+    @bedrock == old @bedrock
+      and @stops == old @stops
+      and @notebook.glacier == old @notebook.glacier
+      and @notebook.samples.starts_with(old @notebook.samples)
+  }
 
 // What's shown when the game is over.
 pub data Findings { bedrock: Bedrock, loads: List<Load>, found: Int }
 
 fn outcrop_count(bedrock: Bedrock, color: Color) -> Int {
+  claim result == bedrock.count(outcrop => outcrop is some(it) and it.color == color)
+
   bedrock.count(outcrop => outcrop?.color == color)
 }
 
-fn sample(loads: [Load], reach: Int) -> Sample { Sample { reach, shares: loads[reach].shares() } }
+fn sample(loads: [Load], reach: Int) -> Sample {
+  claim result.reach == reach and result.shares == loads[reach].shares()
+
+  Sample { reach, shares: loads[reach].shares() }
+}
 
 pub fn Expedition.new(glacier: Glacier, bedrock: Bedrock, stops: Size) -> Expedition {
   require bedrock.size == glacier.valley_count()
   claim result.notebook.glacier == glacier and result.stops_left() == stops
   claim result.notebook.samples == [sample(result.loads, glacier.foot())]
+  claim result.bedrock == bedrock and result.stops == stops
+  claim not result.is_over and every flag in result.flags { flag is none }
 
   loads = carry(glacier, bedrock)
   wanted = Wanted { blue: outcrop_count(bedrock, :blue), red: outcrop_count(bedrock, :red) }
@@ -62,9 +87,15 @@ pub fn Expedition.new(glacier: Glacier, bedrock: Bedrock, stops: Size) -> Expedi
   }
 }
 
-pub fn Expedition.stops_left(self) -> Int { @stops + 1 - @notebook.samples.size }
+pub fn Expedition.stops_left(self) -> Int {
+  claim result == @stops - @notebook.samples[1..].size
+
+  @stops + 1 - @notebook.samples.size
+}
 
 pub fn Expedition.flags_left(self, color: Color) -> Int {
+  claim result == outcrop_count(@bedrock, color) - @flags.count(flag => flag == color)
+
   @notebook.wanted.of(color) - @flags.count(flag => flag == color)
 }
 
@@ -96,6 +127,11 @@ pub fn Expedition.count(edit self, reach: Int) {
 
 // Whether this flag can be planted in a valley, or taken back from it.
 pub fn Expedition.can_toggle_flag(self, valley: Int, color: Color) -> Bool {
+  claim result
+    == (not @is_over
+      and 0 <= valley < @flags.size
+      and (@flags[valley] == color or @flags_left(color) > 0))
+
   if @is_over or not @notebook.glacier.is_valley(valley) { return false }
   @flags[valley] == color or @flags_left(color) > 0
 }
@@ -104,13 +140,24 @@ pub fn Expedition.toggle_flag(edit self, valley: Int, color: Color) {
   claim if not old @can_toggle_flag(valley, color) { identical(self, old self) }
   claim identical(self, Expedition { ..old self, flags: @flags })
 
+  // The flag is planted, or taken back if it was there, and no other flag moves.
+  claim if old @can_toggle_flag(valley, color) {
+    if (old @flags)[valley] == color { @flags[valley] is none } else { @flags[valley] == color }
+  }
+
+  claim every other, flag in old @flags { other == valley or @flags[other] == flag }
+
   if not @can_toggle_flag(valley, color) { return }
   @flags[valley] = if @flags[valley] == color { none } else { color }
 }
 
 pub fn Expedition.advice(self) -> Advice { guide.advise(@notebook) }
 
-pub fn Expedition.finish(edit self) { @is_over = true }
+pub fn Expedition.finish(edit self) {
+  claim identical(self, Expedition { ..old self, is_over: true })
+
+  @is_over = true
+}
 
 pub fn Expedition.findings(self) -> Findings? {
   claim (result is none) == not @is_over

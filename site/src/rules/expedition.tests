@@ -56,5 +56,6 @@ test "nothing changes once the answer is out" {
   ended = trip
   trip.toggle_flag(0, :blue)
   trip.count(0)
-  expect trip == ended
+  trip.finish()
+  expect trip == ended and trip.is_over
 }

@@ -32,6 +32,11 @@ spec fn fits(reaches: [Reach], at: Int, valley_count: Int) -> Bool {
 
 // Returns none unless the junctions join all the valleys into one glacier, each with its neighbor.
 pub fn Glacier.of(supplies: [Supply], junctions: [Junction]) -> Glacier? {
+  claim if result is some(it) { it.supplies == supplies }
+  claim if result is some(it) {
+    every at, junction in junctions { it.reaches[supplies.size + at].junction == junction }
+  }
+
   if junctions.size != supplies.size - 1 { return none }
 
   var reaches =
