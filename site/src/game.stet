@@ -58,8 +58,12 @@ fn resume() {
   playback.skip_to_end()
 }
 
-// Takes up the moves that another tab has made in this game.
+// A tab that was frozen may have missed another's moves, and mustn't save over them.
+fn before_a_move() { @saved.read_again() }
+
+// Takes up the moves that another tab has made in this game, unless it has ended here.
 fn catch_up() {
+  if @trip.is_over { return }
   moves = @saved.value.games.last_where(it => it.puzzle == @puzzle) else return
   if moves != Moves.of(@puzzle, @trip, @times_asked) { resume() }
 }
@@ -74,6 +78,7 @@ pub fn unvisited_number() -> GlacierNumber {
 }
 
 pub fn set_out(next: Puzzle) {
+  before_a_move()
   @puzzle = next
   @selected = @land.glacier.foot()
   resume()
@@ -85,6 +90,7 @@ pub fn go_to_next() { set_out(Puzzle { ..@puzzle, number: unvisited_number() }) 
 pub fn select(reach: Int) { @selected = reach }
 
 pub fn count_here() {
+  before_a_move()
   if not @trip.can_count(@selected) { return }
   @trip.count(@selected)
   @advice = none
@@ -92,11 +98,14 @@ pub fn count_here() {
 }
 
 pub fn toggle_flag(color: Color) {
+  before_a_move()
   @trip.toggle_flag(@selected, color)
   save()
 }
 
 pub fn ask_guide() {
+  before_a_move()
+  if @trip.is_over { return }
   if @advice is none {
     @advice = @trip.advice()
     @times_asked += 1
@@ -112,6 +121,7 @@ pub action ask_to_reveal() {
   spare = Color.all.sum(color => @trip.flags_left(color))
   if spare > 0 and not await confirm_early_reveal(spare) { return }
 
+  before_a_move()
   @trip.finish()
   @advice = none
   @selected = @land.glacier.foot()

@@ -26,12 +26,28 @@ pub Moves is Json
 pub Journal is Json
 
 pub fn Journal.moves_in(self, puzzle: Puzzle) -> Moves {
+  claim result.puzzle == puzzle
+  claim if @games.any(moves => moves.puzzle == puzzle) {
+    @games.has(result)
+  } else {
+    result == Moves { puzzle }
+  }
+
   @games.last_where(moves => moves.puzzle == puzzle) else Moves { puzzle }
 }
 
+// Makes this game the latest. One that has ended stays as it ended, whatever a tab sends later.
 pub fn Journal.keep(edit self, moves: Moves) {
+  spec earlier = (old self).moves_in(moves.puzzle)
+  claim @moves_in(moves.puzzle) == if earlier.is_over { earlier } else { moves }
+
+  // No other game is changed, and one is only dropped to keep the journal to twenty.
+  spec others = (old @games).filter(other => other.puzzle != moves.puzzle)
+  claim @games == others[max(others.size - 19, 0)..] + [@moves_in(moves.puzzle)]
+
+  saved = @moves_in(moves.puzzle)
   @games.retain(other => other.puzzle != moves.puzzle)
-  @games.push(moves)
+  @games.push(if saved.is_over { saved } else { moves })
   if @games.size > games_kept { @games.remove_range(0, @games.size - games_kept) }
 }
 
@@ -42,6 +58,9 @@ pub fn Moves.of(puzzle: Puzzle, trip: Expedition, times_asked: Size) -> Moves {
 
 // The moves go through the game's own rules, so a journal that's been edited can't break them.
 pub fn Moves.replay(self, take trip: Expedition) -> Expedition {
+  // A finished game opens finished, and any other opens with its answer still hidden.
+  claim result.is_over == (@is_over or trip.is_over)
+
   for reach in @stops { trip.count(reach) }
   for valley, flag in @flags {
     if flag is some(color) { trip.toggle_flag(valley, color) }

@@ -18,3 +18,10 @@ test "the journal keeps the twenty latest games, once each" {
   expect journal.games.size == 20
   expect [1, 2, 5].map(number => journal.moves_in(stroll(number)).stops) == [[], [2], [0]]
 }
+
+test "a finished game isn't saved over, but becomes the latest" {
+  ended = Moves { puzzle: stroll(1), stops: [3], is_over: true }
+  var journal = Journal { games: [ended, Moves { puzzle: stroll(2) }] }
+  journal.keep(Moves { puzzle: stroll(1), stops: [4], is_over: each(false, true) })
+  expect journal.games == [Moves { puzzle: stroll(2) }, ended]
+}

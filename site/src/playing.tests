@@ -33,3 +33,10 @@ pub fn win(tab: BrowserTab) {
   flag(tab, "Vole", "red")
   tab.click("Reveal the outcrops")
 }
+
+pub fn set_out(tab: BrowserTab, number: Str, level: Str) {
+  tab.click("New glacier")
+  tab.click(css("dialog strong", text: level))
+  tab.type(css("#number"), number)
+  tab.click("Set out")
+}

@@ -1,5 +1,5 @@
-import test_tabs { open_blank_tab, open_tab, wait }
-import ./playing { count, count_at, flag, texts, win }
+import test_tabs { BrowserTab, open_blank_tab, open_tab, wait }
+import ./playing { count, count_at, flag, pick, set_out, texts, win }
 
 with test_tabs
 
@@ -84,4 +84,74 @@ test "a game that the first version saved opens as it was left" {
   expect texts(tab, "#verdict") == ["You found every outcrop!"]
   expect texts(tab, ".effort")
     == ["You made 2 stops, and asked the guide 2 times. Alone, she’d have made 3."]
+}
+
+// A tab that's frozen, or in the back/forward cache, doesn't hear what another tab saves. This
+// opens one on Jay, and plays `steps` behind its back.
+fn left_behind(steps: fn(BrowserTab)) -> BrowserTab {
+  tab = open_tab("/")
+  pick(tab, "Jay")
+  other = open_tab("/", browser: "other")
+  steps(other)
+  tab.store(:local, "journal", other.stored(:local, "journal"), is_heard: false)
+  other.close()
+  tab
+}
+
+test "a tab that missed the end of a game can't reopen it" {
+  set_time_limit(120s)
+  tab = left_behind(other => win(other))
+  tab.click(each("Flag red", "Count stones here", "Ask the guide"))
+  expect texts(tab, "#verdict") == ["You found every outcrop!"] and count(tab, ".fan") == 0
+  tab.reload()
+  expect texts(tab, "#verdict") == ["You found every outcrop!"]
+  expect texts(tab, ".effort")[0].starts_with("You made 0 stops, with no help.")
+}
+
+test "a tab that missed the end of a game can't change its score" {
+  tab = left_behind(other => win(other))
+  tab.click("Reveal the outcrops")
+  if tab.is_visible("Reveal anyway") { tab.click("Reveal anyway") }
+  tab.reload()
+  expect texts(tab, "#verdict") == ["You found every outcrop!"]
+}
+
+test "a tab that missed a count doesn't give its stop back" {
+  tab = left_behind(other => count_at(other, "Owl"))
+  tab.click("Count stones here")
+  tab.reload()
+  expect texts(tab, ".log td .link") == ["The foot", "Owl", "Jay"]
+}
+
+test "a tab that missed another game's moves takes them up when it sets out for that game" {
+  tab = left_behind(other => {
+    other.visit("/?glacier=9&level=stroll")
+    count_at(other, "Owl")
+  })
+
+  set_out(tab, "9", "Stroll")
+  expect texts(tab, ".log td .link") == ["The foot", "Owl"]
+}
+
+test "a game goes on when nothing can be saved" {
+  tab = open_tab("/")
+  count_at(tab, "Owl")
+  tab.set_storage_full(true)
+  count_at(tab, "Jay")
+  count_at(tab, "Elk")
+  win(tab)
+  expect texts(tab, ".log td .link") == ["The foot", "Owl", "Jay", "Elk"]
+  expect texts(tab, "#verdict") == ["You found every outcrop!"]
+}
+
+test "a game that ended unsaved isn't reopened by another tab's save" {
+  tab = open_tab("/")
+  tab.set_frame_rate(1)
+  count_at(tab, "Owl")
+  tab.set_storage_full(true)
+  win(tab)
+  tab.set_storage_full(false)
+  count_at(open_tab("/?glacier=12&level=stroll"), "Owl")
+  wait(1s)
+  expect texts(tab, "#verdict") == ["You found every outcrop!"]
 }

@@ -1,14 +1,7 @@
-import test_tabs { BrowserTab, css, open_tab, wait }
-import ./playing { count, count_at, flag, pick, texts, win }
+import test_tabs { css, open_tab, wait }
+import ./playing { count, count_at, flag, pick, set_out, texts, win }
 
 with test_tabs
-
-fn set_out(tab: BrowserTab, number: Str, level: Str) {
-  tab.click("New glacier")
-  tab.click(css("dialog strong", text: level))
-  tab.type(css("#number"), number)
-  tab.click("Set out")
-}
 
 test "another glacier starts clean, and the old one waits as it was" {
   tab = open_tab("/")
