@@ -68,3 +68,29 @@ test "with no stops left, the guide can only guess" {
   expect texts(tab, ".saying")[0].starts_with("With no stops left, I’d guess blue in ")
   expect count(tab, ".beacon") == 0 and texts(tab, ".place h2") == ["Fox"]
 }
+
+fn last_guess(number: Int, places: Str) -> Text {
+  tab = open_tab("/?glacier={number}&level=trek")
+  for place in places.split_text(", ") { count_at(tab, place) }
+  tab.click("Ask the guide")
+  texts(tab, ".saying")[0]
+}
+
+test "her last guess doesn't put two outcrops in one valley" {
+  set_time_limit(120s)
+  places = "Echo to Fox, Gale, Quartz to Zephyr, Yarrow and Zephyr, Sedge, Lark, Yarrow, "
+    + "Ibex to Owl, Lynx to Nettle, Lynx"
+  expect last_guess(48262, places)
+    == "With no stops left, I’d guess blue in Crow and Dove; red in Pika."
+}
+
+test "her last guess weighs both colors together" {
+  set_time_limit(120s)
+  places =
+    "Lynx and Moss, Moss, Lark, Nettle, Birch, Alder to Elk, Alder and Aster, Zephyr, Jay, Gale"
+
+  // Blue fits Fox and Kite in 3 ways, and Ibex and Kite too. But red fits Fox in 2 ways, and every
+  // other valley in 1 at most.
+  expect last_guess(90, places)
+    == "With no stops left, I’d guess blue in Ibex and Kite; red in Fox."
+}

@@ -23,9 +23,21 @@ pub fn advise(notebook: Notebook) -> Advice {
     notebook.glacier.has(it.reach) and not notebook.has_sampled(it.reach)
   }
 
+  // Her guess never puts both colors in one valley.
+  claim every valley in result.blue.valleys { not result.red.valleys.has(valley) }
+
+  // Her guess is one of the answers that fit the counts, and none of them is likelier.
+  spec answers = theories.fitting(notebook)
+  claim any blue in answers.blue {
+    any red in answers.red {
+      blue.valleys == result.blue.valleys
+        and red.valleys == result.red.valleys
+        and none_has_more_ways(answers.blue, answers.red, blue.yields.size * red.yields.size)
+    }
+  }
+
   fitting = theories.fitting(notebook)
-  blue = likeliest(fitting.blue)
-  red = likeliest(fitting.red.filter(theory => theory.is_apart_from(blue)))
+  (blue, red) = likeliest(fitting)
   valley_count = notebook.glacier.valley_count()
   Advice {
     suggestion: suggest(notebook, fitting),
@@ -53,8 +65,42 @@ fn suggest(notebook: Notebook, fitting: Theories) -> Suggestion? {
 
 fn range_of(size: Size) -> List<Int> { List.filled_by(size, at => at) }
 
-fn likeliest(fitting: [Theory]) -> Theory {
-  fitting.max_by(theory => theory.yields.size) else panic("a true notebook fits some theory")
+// The colors are weighed together, since the likeliest place for blue may be one that red needs.
+fn likeliest(fitting: Theories) -> (read Theory, read Theory) {
+  claim fitting.blue.has(result.0) and fitting.red.has(result.1)
+  claim result.0.is_apart_from(result.1)
+  claim none_has_more_ways(fitting.blue, fitting.red, result.0.yields.size * result.1.yields.size)
+
+  most_for_red = fitting.red.map(red => red.yields.size).max() else 0
+  var best: (read Theory, read Theory)? = none, most_ways = 0
+  for blue_at, blue in fitting.blue {
+    invariant if best is some(it) { most_ways == it.0.yields.size * it.1.yields.size }
+    invariant none_has_more_ways(fitting.blue[..blue_at], fitting.red, most_ways)
+
+    if blue.yields.size * most_for_red <= most_ways { continue }
+    for red_at, red in fitting.red {
+      invariant if best is some(it) { most_ways == it.0.yields.size * it.1.yields.size }
+      invariant none_has_more_ways(fitting.blue[..blue_at], fitting.red, most_ways)
+      invariant none_has_more_ways([blue], fitting.red[..red_at], most_ways)
+
+      ways = blue.yields.size * red.yields.size
+      if ways > most_ways and blue.is_apart_from(red) {
+        best = (blue, red)
+        most_ways = ways
+      }
+    }
+  }
+
+  best else panic("a true notebook fits some answer")
+}
+
+// An answer is as likely as the number of ways to grade its outcrops that fit the counts.
+spec fn none_has_more_ways(blues: [Theory], reds: [Theory], ways: Int) -> Bool {
+  every blue in blues {
+    every red in reds {
+      blue.yields.size * red.yields.size <= ways or any it in blue.valleys { red.valleys.has(it) }
+    }
+  }
 }
 
 fn odds(fitting: [Theory], valley_count: Size) -> List<F64> {

@@ -49,3 +49,16 @@ test "following the guide leads to the outcrops" (rock: [Outcrop?; 5]) {
     }
   }
 }
+
+test "blue gives up its likeliest valleys where that makes the whole guess likelier" {
+  fitting = Theories {
+    blue: [
+      Theory { valleys: [0], yields: [[6], [15], [24]] },
+      Theory { valleys: [1], yields: [[14], [35]] },
+    ],
+    red: [Theory { valleys: [2], yields: [[10]] }, Theory { valleys: [0], yields: [[6], [15]] }],
+  }
+
+  (blue, red) = likeliest(fitting)
+  expect (blue.valleys, red.valleys) == ([1], [0])
+}
