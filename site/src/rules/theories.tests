@@ -1,5 +1,6 @@
 import ./bedrock { Bedrock }
 import ./expedition { Expedition }
+import ./notebook { Sample }
 import ./samples { five_valleys }
 import ./stones { Outcrop }
 
@@ -40,16 +41,23 @@ test "a trace has several explanations, until a count tells them apart" {
 }
 
 test "the theories are just the bedrocks that would give the same notebook" {
-  rocks =
-    every_bedrock().filter(it => valleys_of(it, :blue).size == 2 and valleys_of(it, :red).size == 1)
-  truth = rocks[each(0..27) * 29]
+  set_time_limit(120s)
+  wanted = each((1, 1), (2, 1), (3, 2))
   reaches: List<Int> = each([], [7], [6, 0])
-  notebook = after_counts(truth, reaches)
+  rocks =
+    every_bedrock().filter(it => (valleys_of(it, :blue).size, valleys_of(it, :red).size) == wanted)
 
-  alike = rocks.filter(rock => after_counts(rock, reaches) == notebook)
-  for color in Color.all {
-    expected = Set.of(alike.map(rock => valleys_of(rock, color)))
-    expect Set.of(fitting(notebook).of(color).map(it => it.valleys)) == expected
+  var rocks_by_counts = Map<List<Sample>, List<Bedrock>>()
+  for rock in rocks {
+    rocks_by_counts.get_or_insert(after_counts(rock, reaches).samples, []).push(rock)
+  }
+
+  for _, alike in rocks_by_counts {
+    found = fitting(after_counts(alike[0], reaches))
+    for color in Color.all {
+      expected = Set.of(alike.map(rock => valleys_of(rock, color)))
+      expect Set.of(found.of(color).map(it => it.valleys)) == expected
+    }
   }
 }
 
