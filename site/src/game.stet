@@ -2,12 +2,12 @@
 import router
 import storage
 import widgets/dialog
+import ./briefing { Briefing }
 import ./journal { Journal, Moves, Puzzle }
 import ./land/atlas { Atlas, GlacierNumber }
 import ./land/lanes
 import ./playback
 import ./rules/deal { Level }
-import ./rules/guide { Advice }
 import ./rules/stones { Color }
 
 // A newcomer gets a glacier that has plenty of blue at its foot.
@@ -29,8 +29,11 @@ pub live guides_stops = deal.guided_stops(@opening) else panic("the guide can so
 pub var selected = @land.glacier.foot()
 
 // What the guide has said about the notebook as it now stands, if she's been asked.
-pub var advice: Advice? = none
+pub var briefing: Briefing? = none
 pub var times_asked = saved_moves().times_asked
+
+// What she shows is never out of date, and is never about any game but this one.
+tested claim if @briefing is some(shown) { shown == Briefing(@trip, @land) }
 
 // The address names the puzzle, so that it can be shared.
 task follow_puzzle {
@@ -54,7 +57,7 @@ fn save() {
 fn resume() {
   @trip = saved_moves().replay(@opening)
   @times_asked = saved_moves().times_asked
-  @advice = none
+  @briefing = none
   playback.skip_to_end()
 }
 
@@ -93,7 +96,7 @@ pub fn count_here() {
   before_a_move()
   if not @trip.can_count(@selected) { return }
   @trip.count(@selected)
-  @advice = none
+  @briefing = none
   save()
 }
 
@@ -106,13 +109,13 @@ pub fn toggle_flag(color: Color) {
 pub fn ask_guide() {
   before_a_move()
   if @trip.is_over { return }
-  if @advice is none {
-    @advice = @trip.advice()
+  if @briefing is none {
+    @briefing = Briefing(@trip, @land)
     @times_asked += 1
     save()
   }
 
-  if @advice?.suggestion is some(it) and @trip.can_count(it.reach) { @selected = it.reach }
+  if @briefing?.beacon is some(it) { @selected = it.reach }
 }
 
 pub action ask_to_reveal() {
@@ -123,7 +126,7 @@ pub action ask_to_reveal() {
 
   before_a_move()
   @trip.finish()
-  @advice = none
+  @briefing = none
   @selected = @land.glacier.foot()
   save()
   playback.begin()

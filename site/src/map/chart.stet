@@ -18,7 +18,7 @@ pub view Chart() {
       <svg class="play" viewBox="0 0 {sheet.width} {sheet.height}" role="group" aria-label="Places">
         if @hovered is some(reach) { <Catchment class="hovered" reach={reach}/> }
         <Catchment class="selected" reach={game.selected}/>
-        if game.advice is some(advice) { <Hunches advice={advice}/> }
+        if game.briefing is some(briefing) { <Hunches briefing={briefing}/> }
         if game.findings is some(findings) {
           <Descent rock={findings.bedrock}/>
         } else {
