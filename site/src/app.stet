@@ -2,6 +2,7 @@ import widgets/dialog
 import widgets/toasts
 import ./game
 import ./help { FirstStep }
+import ./journal { Moves }
 import ./keys
 import ./map/chart { Chart }
 import ./masthead { Masthead }
@@ -11,6 +12,22 @@ import ./panel/log { Log }
 import ./panel/place { Place }
 import ./panel/timeline { Timeline }
 import ./panel/verdict { Verdict }
+import ./rules/deal
+import ./rules/expedition { Expedition }
+
+// The outcrops can only be learned of by counting in a game or by finishing it, and that works as
+// well on a copy. So nothing on the page does either, but for the player's own moves, the replay
+// of their saved ones, and the guide's trial run before a deal and after the end.
+claim never uses Expedition.finish except [game.ask_to_reveal, Moves.replay]
+
+claim never uses Expedition.count except [
+  game.count_here,
+  Moves.replay,
+  deal.deal,
+  deal.guided_stops_once_over,
+]
+
+claim never uses Moves.replay except [game.saved_trip]
 
 view Page() {
   <div class="page" on.keydown={keys.hear_shortcut(event)}>

@@ -9,6 +9,7 @@ import ./land/lanes
 import ./playback
 import ./rules/deal { Level }
 import ./rules/stones { Color }
+import ./rules/expedition { Expedition }
 
 // A newcomer gets a glacier that has plenty of blue at its foot.
 const first_puzzle = Puzzle { number: 9, level: :trek }
@@ -21,9 +22,9 @@ pub live ice_lanes = lanes.lanes(@land)
 
 // The game as it was dealt, and as it stands now.
 live opening = deal.deal(@land.glacier, @puzzle.level, @puzzle.number)
-pub var trip = saved_moves().replay(@opening)
+pub var trip = saved_trip()
 pub live findings = @trip.findings()
-pub live guides_stops = deal.guided_stops(@opening) else panic("the guide can solve every deal")
+pub live guides_stops = deal.guided_stops_once_over(@opening, @trip)
 
 // The reach that the panel describes.
 pub var selected = @land.glacier.foot()
@@ -49,13 +50,15 @@ fn linked_puzzle() -> Puzzle? {
 
 fn saved_moves() -> Moves { @saved.value.moves_in(@puzzle) }
 
+fn saved_trip() -> Expedition { saved_moves().replay(@opening) }
+
 fn save() {
   moves = Moves.of(@puzzle, @trip, @times_asked)
   @saved.change(it => it.keep(moves))
 }
 
 fn resume() {
-  @trip = saved_moves().replay(@opening)
+  @trip = saved_trip()
   @times_asked = saved_moves().times_asked
   @briefing = none
   playback.skip_to_end()

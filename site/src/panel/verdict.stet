@@ -37,7 +37,8 @@ fn effort(stops: Int) -> Text {
   }
 
   guide = if game.times_asked == 0 { "The guide would" } else { "Alone, she’d" }
-  "You made {stops.with_noun("stop", "stops")}, {help}. {guide} have made {game.guides_stops}."
+  hers = game.guides_stops else panic("the game is over, and the guide can solve every deal")
+  "You made {stops.with_noun("stop", "stops")}, {help}. {guide} have made {hers}."
 }
 
 view Source(valley: Int, outcrop: Outcrop) {

@@ -34,7 +34,7 @@ pub fn deal(glacier: Glacier, level: Level, seed: Int) -> Expedition {
 }
 
 // The stops that the guide would use from here to leave one answer, or none if she'd run out.
-pub fn guided_stops(take trip: Expedition) -> Int? {
+fn guided_stops(take trip: Expedition) -> Int? {
   var used = 0
   while trip.advice().suggestion is some(next) {
     if not trip.can_count(next.reach) { return none }
@@ -43,6 +43,13 @@ pub fn guided_stops(take trip: Expedition) -> Int? {
   }
 
   used
+}
+
+// How long the guide would take depends on where the outcrops are, so it's told only at the end.
+pub fn guided_stops_once_over(opening: Expedition, trip: Expedition) -> Int? {
+  claim if trip.is_over { result == guided_stops(opening) } else { result is none }
+
+  if trip.is_over { guided_stops(opening) } else { none }
 }
 
 fn hide(edit rng: Rng, valley_count: Size, level: Level) -> Bedrock {
