@@ -1,4 +1,5 @@
 import test_tabs { BrowserTab, css, open_tab, wait }
+import ./land/atlas { Atlas }
 import ./playing { count, spot_of, texts, win }
 
 with test_tabs
@@ -56,6 +57,28 @@ test "once the ice is full, a century brings the foot's whole load" {
   expect dots(tab, ".heap .red-stones") + dots(tab, ".riding .red-stones") == 20
   expect (count(tab, ".trail.blue"), count(tab, ".trail.red")) == (2, 1)
   expect (tab.attribute(css(".trail.red"), "d") else "").starts_with("M{spot_of(tab, "Vole")}Q")
+}
+
+// Where the first dot of a path is. "M12.5 30h0" is a dot at x = 12.5 and y = 30.
+fn first_dot(tab: BrowserTab, selector: Str) -> (F64, F64) {
+  (x, y) = (tab.attribute(css(selector), "d") else "").replace("M", "").cut('h').0.cut(' ')
+  (x.to_float() else panic("a dot has an x"), y?.to_float() else panic("a dot has a y"))
+}
+
+test "a boulder on the page moves away from its outcrop, year by year" {
+  set_time_limit(120s)
+  tab = watch()
+  vole = Atlas(9).spot(26)
+  var last_distance = 0.0
+  for year in 3..=24 {
+    tab.type("Year", "{year}")
+    (x, y) = first_dot(tab, ".riding .red-stones")
+    distance = (x - vole.x).hypot(y - vole.y)
+
+    // The ice moves 20 units in seven and a half years, and a boulder rides a little to one side.
+    expect distance > last_distance and (distance - F64(year) * 20.0 / 7.5).abs() < 4.0
+    last_distance = distance
+  }
 }
 
 test "the rubble at the start has the shares of the count at the foot" {

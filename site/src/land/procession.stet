@@ -1,6 +1,6 @@
 // Where every boulder is on the map, in a given month of the descent.
 import ../rules/bedrock { Bedrock }
-import ../rules/descent { Month, months_a_step }
+import ../rules/descent { Month, Progress, months_a_step }
 import ./atlas { Atlas }
 import ./lanes { Lane }
 import ./rubble { Scatter }
@@ -31,8 +31,7 @@ pub fn procession(atlas: Atlas, lanes: [Lane], rock: Bedrock, month: Month) -> P
 
 // `sideways` goes from -1 at the lane's left edge to 1 at its right.
 fn place_on(lane: Lane, months: Int, sideways: F64) -> Point {
-  step = months / months_a_step
-  part = F64(months % months_a_step) / F64(months_a_step)
+  Progress { step, part } = descent.progress(months)
   middle = lane.points[step].mix(lane.points[step + 1], part)
   middle + lane.across[step].mix(lane.across[step + 1], part) * sideways
 }

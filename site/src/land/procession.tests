@@ -1,3 +1,4 @@
+import vectors { vec2 }
 import ../rules/stones { Outcrop }
 
 fn blue_in(valley: Int) -> Bedrock {
@@ -32,4 +33,84 @@ test "the descent lasts long enough for every valley's stones to arrive" {
   for lane in lanes.lanes(Atlas(each(1..=20))) {
     expect trail(lane, descent.last_month) == lane.points
   }
+}
+
+// The middle of the ice from a valley's head to just past the snout. It goes by the junctions, and
+// not by the lanes, so it says for itself which way is downstream.
+fn way_down(atlas: Atlas, valley: Int) -> List<Point> {
+  reaches = List.filled_by(59, at => at).filter(at => atlas.glacier.reaches[at].drains(valley))
+  reaches.flat_map(reach => atlas.courses[reach].map(node => node.at))
+    + [atlas.snout() + vec2(0.0, 20.0)]
+}
+
+// The ice moves about 20 units in 90 months. Half a unit a month leaves room for the outside of a
+// bend, but not for a jump.
+fn expect_a_move_downstream(way: [Point], from: Point, to: Point, months: Int) {
+  nearest = List
+      .filled_by(way.size - 1, at => at)
+      .min_by(at => sheet.distance(way[at].mix(way[at + 1], 0.5), from))
+    else panic("there's a way")
+
+  expect (to - from).dot(way[nearest + 1] - way[nearest]) > 0.0
+  expect sheet.distance(from, to) <= 0.5 * F64(months)
+}
+
+test "every lane leads downstream all the way, along both its edges" {
+  set_time_limit(120s)
+  atlas = Atlas(each(1, 9, 48262, 99999))
+  sideways = each(-1.0, 1.0)
+  for valley, lane in lanes.lanes(atlas) {
+    way = way_down(atlas, valley)
+    for months in 11..(lane.points.size - 1) * months_a_step by 11 {
+      (from, to) = (place_on(lane, months - 11, sideways), place_on(lane, months, sideways))
+      expect_a_move_downstream(way, from, to, 11)
+    }
+  }
+}
+
+// An outcrop's boulders are drawn in the order that they fell, so each can be followed.
+fn follow_blue(valley: Int, months: [Month]) {
+  atlas = Atlas(9)
+  (all_lanes, way) = (lanes.lanes(atlas), way_down(atlas, valley))
+  var was = procession(atlas, all_lanes, blue_in(valley), months[0])
+  for at in 1..months.size {
+    now = procession(atlas, all_lanes, blue_in(valley), months[at])
+    passed = months[at] - months[at - 1]
+
+    // What has reached the foot stays where it came to rest.
+    expect now.at_foot.blue.starts_with(was.at_foot.blue)
+    arrived = now.at_foot.blue.size - was.at_foot.blue.size
+    for point in was.on_ice.blue[..arrived] { expect sheet.distance(point, atlas.snout()) < 45.0 }
+
+    riding = was.on_ice.blue[arrived..]
+    for boulder, from in riding {
+      expect_a_move_downstream(way, from, now.on_ice.blue[boulder], passed)
+    }
+
+    for fresh in now.on_ice.blue[riding.size..] {
+      expect sheet.distance(fresh, atlas.spot(valley)) < 6.0 + 0.5 * F64(passed)
+    }
+
+    was = now
+  }
+}
+
+test "a drawn boulder goes downstream from each month to the next" {
+  set_time_limit(120s)
+  follow_blue(each(0, 13, 28), List.filled_by(500, month => month))
+}
+
+test "each drawn boulder starts at its outcrop, and goes only downstream until it rests" {
+  set_time_limit(120s)
+  follow_blue(each(0, 13, 28), List.filled_by(8400 / 28 + 1, at => at * 28))
+}
+
+test "an outcrop's trail ends level with its first boulder" {
+  atlas = Atlas(9)
+  all_lanes = lanes.lanes(atlas)
+  month: Month = each(1, 89, 90, 1000)
+  stain = trail(all_lanes[13], month)
+  first = procession(atlas, all_lanes, blue_in(13), month).on_ice.blue[0]
+  expect stain[0] == atlas.spot(13) and sheet.distance(stain[stain.size - 1], first) < 4.0
+  for at in 1..stain.size - 1 { expect stain[at] == all_lanes[13].points[at] }
 }

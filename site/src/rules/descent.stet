@@ -32,6 +32,23 @@ pub proof fn never_climbs(supply: Supply, boulder: u16, steps: u16, earlier: Mon
   claim fallen(supply, earlier) <= fallen(supply, later)
 }
 
+// A boulder is `part` of the way from one point of its lane, `step`, to the next.
+pub data Progress { step: Int, part: F64 }
+
+pub fn progress(months: Size) -> Progress {
+  claim result.step * months_a_step <= months < (result.step + 1) * months_a_step
+  claim 0.0 <= result.part < 1.0
+
+  Progress { step: months / months_a_step, part: F64(months % months_a_step) / F64(months_a_step) }
+}
+
+// Each month of travel takes a boulder further down its lane, within a step as well as between them.
+pub proof fn never_slides_back(earlier: Size, later: Size) {
+  require earlier < later
+  spec (was, now) = (progress(earlier), progress(later))
+  claim was.step < now.step or (was.step == now.step and was.part < now.part)
+}
+
 // An outcrop's boulders are spread evenly among the plain ones, starting with the first.
 pub fn color_of(boulder: u16, outcrop: Outcrop?) -> Color? {
   claim result is none or result == outcrop?.color
