@@ -42,9 +42,11 @@ pub fn progress(months: Size) -> Progress {
   Progress { step: months / months_a_step, part: F64(months % months_a_step) / F64(months_a_step) }
 }
 
-// Each month of travel takes a boulder further down its lane, within a step as well as between them.
+// Each month of travel takes a boulder further down its lane, within a step as well as between
+// them.
 pub proof fn never_slides_back(earlier: Size, later: Size) {
   require earlier < later
+
   spec (was, now) = (progress(earlier), progress(later))
   claim was.step < now.step or (was.step == now.step and was.part < now.part)
 }

@@ -1,4 +1,5 @@
 // The guide, who reads the notebook and suggests the stop that should tell the most.
+import ./explanations { explains }
 import ./glacier { Reach }
 import ./notebook { Notebook }
 import ./stones { Color }
@@ -26,6 +27,13 @@ pub fn advise(notebook: Notebook) -> Advice {
   // Her guess never puts both colors in one valley.
   claim every valley in result.blue.valleys { not result.red.valleys.has(valley) }
 
+  // Her guess could be true: outcrops in those valleys would give every count in the notebook.
+  claim every color: Color {
+    any amounts: List<Int> {
+      explains(notebook, color, result.hunch(color).valleys, amounts)
+    }
+  }
+
   // Her guess is one of the answers that fit the counts, and none of them is likelier.
   spec answers = theories.fitting(notebook)
   claim any blue in answers.blue {
@@ -38,6 +46,8 @@ pub fn advise(notebook: Notebook) -> Advice {
 
   fitting = theories.fitting(notebook)
   (blue, red) = likeliest(fitting)
+  prove explains(notebook, :blue, blue.valleys, blue.yields[0])
+  prove explains(notebook, :red, red.valleys, red.yields[0])
   valley_count = notebook.glacier.valley_count()
   Advice {
     suggestion: suggest(notebook, fitting),

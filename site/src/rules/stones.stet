@@ -84,6 +84,12 @@ pub fn stones_behind(share: Int, whole: Int) -> (Int, Int) {
     (result.0 <= part <= result.1) == (percent(part, whole) == share)
   }
 
+  claim result.0 >= 0 and every part: Int {
+    if part >= 0 {
+      (result.0 <= part <= result.1) == ((share - 1) * whole < 100 * part <= share * whole)
+    }
+  }
+
   if share == 0 { return (0, 0) }
   ((share - 1) * whole / 100 + 1, share * whole / 100)
 }

@@ -1,4 +1,5 @@
 // Every way that the outcrops could lie, given the counts so far.
+import ./explanations { coming_down, could_shed, explains, is_rising }
 import ./glacier { Reach }
 import ./notebook { Notebook }
 import ./stones { Color, Grade, Supply }
@@ -13,9 +14,27 @@ pub data Theories { blue: List<Theory>, red: List<Theory> }
 data Clue { reach: Reach, least: Int, most: Int }
 
 pub fn fitting(notebook: Notebook) -> Theories {
+  // Each theory would give every count, in each of the ways that it lists.
+  claim every theory in result.blue { is_sound(notebook, :blue, theory) }
+  claim every theory in result.red { is_sound(notebook, :red, theory) }
+
+  // Each leaves room for the other color.
+  claim every blue in result.blue {
+    any red in result.red { blue.is_apart_from(red) }
+  }
+
+  claim every red in result.red {
+    any blue in result.blue { blue.is_apart_from(red) }
+  }
+
   blue = fitting_color(notebook, :blue)
   red = fitting_color(notebook, :red)
   Theories { blue: leaving_room(blue, red), red: leaving_room(red, blue) }
+}
+
+pub spec fn is_sound(notebook: Notebook, color: Color, theory: Theory) -> Bool {
+  theory.yields.size > 0
+    and every amounts in theory.yields { explains(notebook, color, theory.valleys, amounts) }
 }
 
 pub fn Theories.of(self, color: Color) -> [Theory] {
@@ -31,8 +50,14 @@ pub fn Theory.touches(self, reach: Reach) -> Bool { @valleys.any(valley => reach
 
 // The stones that come down a reach, if these valleys shed these amounts.
 pub fn stones_along(reach: Reach, valleys: [Int], amounts: [Int]) -> Int {
+  claim if amounts.size == valleys.size { result == coming_down(reach, valleys, amounts) }
+
   var total = 0
   for at, valley in valleys {
+    invariant if amounts.size == valleys.size {
+      total == coming_down(reach, valleys[..at], amounts[..at])
+    }
+
     if reach.drains(valley) { total += amounts[at] }
   }
 
@@ -44,6 +69,8 @@ fn leaving_room(theories: [Theory], others: [Theory]) -> List<Theory> {
 }
 
 fn fitting_color(notebook: Notebook, color: Color) -> List<Theory> {
+  claim every theory in result { is_sound(notebook, color, theory) }
+
   ice = notebook.glacier
   clues = notebook.samples.map(sample => {
     (least, most) = stones.stones_behind(sample.shares.of(color), ice.total(sample.reach))
@@ -57,6 +84,12 @@ fn fitting_color(notebook: Notebook, color: Color) -> List<Theory> {
 }
 
 fn theory_of(valleys: [Int], supplies: [Supply], clues: [Clue]) -> Theory? {
+  claim if result is some(it) {
+    it.valleys == valleys and it.yields.size > 0 and every amounts in it.yields {
+      could_shed(supplies, valleys, amounts) and fits(clues, valleys, amounts)
+    }
+  }
+
   // Most choices leave some trace with no source, which is quicker to see than to try each grade.
   if clues.any(clue => clue.least > 0 and not valleys.any(it => clue.reach.drains(it))) {
     return none
@@ -69,10 +102,20 @@ fn theory_of(valleys: [Int], supplies: [Supply], clues: [Clue]) -> Theory? {
   if yields.is_empty() { none } else { Theory { valleys, yields } }
 }
 
+spec fn fits(clues: [Clue], valleys: [Int], amounts: [Int]) -> Bool {
+  every clue in clues {
+    clue.least <= coming_down(clue.reach, valleys, amounts) <= clue.most
+  }
+}
+
 // What these valleys would shed, for each way to give their outcrops a grade.
 fn possible_yields(valleys: [Int], supplies: [Supply]) -> List<List<Int>> {
+  claim every amounts in result { could_shed(supplies, valleys, amounts) }
+
   var yields: List<List<Int>> = [[]]
-  for valley in valleys {
+  for done, valley in valleys {
+    invariant every amounts in yields { could_shed(supplies, valleys[..done], amounts) }
+
     yields = yields.flat_map(start => Grade.all.map(it => start + [it.stones(supplies[valley])]))
   }
 
@@ -81,6 +124,9 @@ fn possible_yields(valleys: [Int], supplies: [Supply]) -> List<List<Int>> {
 
 // Each way to choose `count` of the items, which stay in order.
 fn choices(items: [Int], count: Int) -> List<List<Int>> {
+  proved require is_rising(items)
+  claim every picked in result { is_choice(items, count, picked) }
+
   if count == 0 { return [[]] }
 
   var found = List<List<Int>>()
@@ -89,4 +135,8 @@ fn choices(items: [Int], count: Int) -> List<List<Int>> {
   }
 
   found
+}
+
+spec fn is_choice(items: [Int], count: Int, picked: [Int]) -> Bool {
+  picked.size == count and is_rising(picked) and every item in picked { items.has(item) }
 }
