@@ -57,3 +57,15 @@ pub spec fn coming_down(reach: Reach, valleys: [Int], amounts: [Int]) -> Int {
   own = if reach.first <= valleys[last] < reach.end { amounts[last] } else { 0 }
   coming_down(reach, valleys[..last], amounts[..last]) + own
 }
+
+// Every outcrop sheds something, so a reach has a trace just when it drains one of the valleys.
+pub proof fn leaves_a_trace(reach: Reach, supplies: [Supply], valleys: [Int], amounts: [Int]) {
+  require could_shed(supplies, valleys, amounts)
+  claim coming_down(reach, valleys, amounts) >= 0
+  claim (coming_down(reach, valleys, amounts) > 0)
+    == any valley in valleys { reach.first <= valley < reach.end }
+
+  if valleys.size > 0 {
+    leaves_a_trace(reach, supplies, valleys[..valleys.size - 1], amounts[..valleys.size - 1])
+  }
+}

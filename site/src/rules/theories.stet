@@ -18,6 +18,18 @@ pub fn fitting(notebook: Notebook) -> Theories {
   claim every theory in result.blue { is_sound(notebook, :blue, theory) }
   claim every theory in result.red { is_sound(notebook, :red, theory) }
 
+  // Nothing that would give every count is left out, if it keeps the colors apart.
+  claim every blue: Layout {
+    every red: Layout {
+      if explains(notebook, :blue, blue.valleys, blue.amounts)
+          and explains(notebook, :red, red.valleys, red.amounts)
+          and every valley in blue.valleys { not red.valleys.has(valley) } {
+        lists(result.blue, blue.valleys, blue.amounts)
+          and lists(result.red, red.valleys, red.amounts)
+      }
+    }
+  }
+
   // Each leaves room for the other color.
   claim every blue in result.blue {
     any red in result.red { blue.is_apart_from(red) }
@@ -35,6 +47,12 @@ pub fn fitting(notebook: Notebook) -> Theories {
 pub spec fn is_sound(notebook: Notebook, color: Color, theory: Theory) -> Bool {
   theory.yields.size > 0
     and every amounts in theory.yields { explains(notebook, color, theory.valleys, amounts) }
+}
+
+pub data Layout { valleys: List<Int>, amounts: List<Int> }
+
+pub spec fn lists(theories: [Theory], valleys: [Int], amounts: [Int]) -> Bool {
+  any theory in theories { theory.valleys == valleys and theory.yields.has(amounts) }
 }
 
 pub fn Theories.of(self, color: Color) -> [Theory] {
@@ -70,6 +88,9 @@ fn leaving_room(theories: [Theory], others: [Theory]) -> List<Theory> {
 
 fn fitting_color(notebook: Notebook, color: Color) -> List<Theory> {
   claim every theory in result { is_sound(notebook, color, theory) }
+  claim every it: Layout {
+    if explains(notebook, color, it.valleys, it.amounts) { lists(result, it.valleys, it.amounts) }
+  }
 
   ice = notebook.glacier
   clues = notebook.samples.map(sample => {
@@ -79,14 +100,47 @@ fn fitting_color(notebook: Notebook, color: Color) -> List<Theory> {
 
   all_valleys = List.filled_by(ice.valley_count(), valley => valley)
   suspects = all_valleys.filter(valley => not notebook.rules_out(valley, color))
-  choices(suspects, notebook.wanted.of(color))
-    .filter_map(valleys => theory_of(valleys, ice.supplies, clues))
+  all_choices = choices(suspects, notebook.wanted.of(color))
+  prove every it: Layout {
+    if explains(notebook, color, it.valleys, it.amounts) {
+      all_choices.has(it.valleys) and fits(clues, it.valleys, it.amounts)
+    }
+  } by {
+    prove every sample in notebook.samples {
+      coming_down(ice.reaches[sample.reach], it.valleys, it.amounts) >= 0
+    } by {
+      explanations.leaves_a_trace(ice.reaches[sample.reach], ice.supplies, it.valleys, it.amounts)
+    }
+
+    prove fits(clues, it.valleys, it.amounts)
+    prove every valley in it.valleys { not notebook.rules_out(valley, color) } by {
+      prove every sample in notebook.samples {
+        sample.shares.of(color) > 0 or not ice.reaches[sample.reach].drains(valley)
+      } by {
+        explanations.leaves_a_trace(ice.reaches[sample.reach], ice.supplies, it.valleys, it.amounts)
+      }
+    }
+
+    prove every valley in it.valleys { suspects.has(valley) } by {
+      prove all_valleys[valley] == valley
+    }
+
+    prove is_choice(suspects, notebook.wanted.of(color), it.valleys)
+  }
+
+  all_choices.filter_map(valleys => theory_of(valleys, ice.supplies, clues))
 }
 
 fn theory_of(valleys: [Int], supplies: [Supply], clues: [Clue]) -> Theory? {
   claim if result is some(it) {
     it.valleys == valleys and it.yields.size > 0 and every amounts in it.yields {
       could_shed(supplies, valleys, amounts) and fits(clues, valleys, amounts)
+    }
+  }
+
+  claim every amounts: List<Int> {
+    if could_shed(supplies, valleys, amounts) and fits(clues, valleys, amounts) {
+      result is some(it) and it.yields.has(amounts)
     }
   }
 
@@ -111,12 +165,33 @@ spec fn fits(clues: [Clue], valleys: [Int], amounts: [Int]) -> Bool {
 // What these valleys would shed, for each way to give their outcrops a grade.
 fn possible_yields(valleys: [Int], supplies: [Supply]) -> List<List<Int>> {
   claim every amounts in result { could_shed(supplies, valleys, amounts) }
+  claim every amounts: List<Int> {
+    if could_shed(supplies, valleys, amounts) { result.has(amounts) }
+  }
 
   var yields: List<List<Int>> = [[]]
   for done, valley in valleys {
     invariant every amounts in yields { could_shed(supplies, valleys[..done], amounts) }
+    invariant every amounts: List<Int> {
+      if could_shed(supplies, valleys[..done], amounts) { yields.has(amounts) }
+    }
 
+    spec starts = yields
     yields = yields.flat_map(start => Grade.all.map(it => start + [it.stones(supplies[valley])]))
+    prove every start in starts {
+      every grade: Grade { yields.has(start + [grade.stones(supplies[valley])]) }
+    }
+
+    prove every amounts: List<Int> {
+      if could_shed(supplies, valleys[..=done], amounts) { yields.has(amounts) }
+    } by {
+      prove could_shed(supplies, valleys[..done], amounts[..done])
+      prove starts.has(amounts[..done])
+      prove amounts == amounts[..done] + [amounts[done]]
+      prove amounts[done] == Grade.small.stones(supplies[valley])
+        or amounts[done] == Grade.fair.stones(supplies[valley])
+        or amounts[done] == Grade.rich.stones(supplies[valley])
+    }
   }
 
   yields
@@ -124,14 +199,30 @@ fn possible_yields(valleys: [Int], supplies: [Supply]) -> List<List<Int>> {
 
 // Each way to choose `count` of the items, which stay in order.
 fn choices(items: [Int], count: Int) -> List<List<Int>> {
-  proved require is_rising(items)
+  proved require is_rising(items) and count >= 0
   claim every picked in result { is_choice(items, count, picked) }
+  claim every picked: List<Int> {
+    if is_choice(items, count, picked) { result.has(picked) }
+  }
 
   if count == 0 { return [[]] }
 
   var found = List<List<Int>>()
   for at, last in items {
-    for start in choices(items[..at], count - 1) { found.push(start + [last]) }
+    invariant every picked in found { is_choice(items, count, picked) }
+    invariant every picked: List<Int> {
+      if is_choice(items[..at], count, picked) { found.has(picked) }
+    }
+
+    starts = choices(items[..at], count - 1)
+    prove every start in starts { is_choice(items, count, start + [last]) }
+    found.append(starts.map(start => start + [last]))
+    prove every start in starts { found.has(start + [last]) }
+    prove every picked: List<Int> {
+      if is_choice(items[..=at], count, picked) { found.has(picked) }
+    } by {
+      takes_the_last_or_not(items, at, count, picked)
+    }
   }
 
   found
@@ -139,4 +230,13 @@ fn choices(items: [Int], count: Int) -> List<List<Int>> {
 
 spec fn is_choice(items: [Int], count: Int, picked: [Int]) -> Bool {
   picked.size == count and is_rising(picked) and every item in picked { items.has(item) }
+}
+
+proof fn takes_the_last_or_not(items: [Int], at: Int, count: Int, picked: [Int]) {
+  require is_rising(items) and 0 <= at < items.size and count > 0
+  require is_choice(items[..=at], count, picked)
+
+  spec start = picked[..count - 1]
+  claim is_choice(items[..at], count, picked)
+    or (is_choice(items[..at], count - 1, start) and picked == start + [items[at]])
 }
