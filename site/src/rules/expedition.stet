@@ -1,9 +1,12 @@
 // One game: the counts that have been made, the flags that are out, and the hidden answer.
 import ./bedrock { Bedrock, carry }
+import ./explanations
 import ./glacier { Glacier }
 import ./guide { Advice }
 import ./notebook { Notebook, Sample, Wanted }
 import ./stones { Color, Load }
+import ./theories { Layout }
+import ./truth
 
 // `bedrock` and `loads` are private, so the rest of the page can only learn of them by a count, or
 // from `findings`.
@@ -27,7 +30,7 @@ pub type Expedition {
   }
   // Every count in the notebook is true.
   claim every it in @notebook.samples {
-    @notebook.glacier.has(it.reach) and it == sample(@loads, it.reach)
+    @notebook.glacier.has(it.reach) and truth.shows(it.shares, @loads[it.reach])
   }
   // No count misses a trace, or shows one that isn't there.
   claim every it in @notebook.samples {
@@ -190,6 +193,61 @@ pub proof fn never_rules_out_a_source(trip: Expedition, valley: Int, color: Colo
   } by {
     glacier.drains_what_flows_to_it(ice, valley, it.reach)
     bedrock.travels_only_downstream(ice, trip.bedrock, trip.loads, it.reach, color)
+  }
+}
+
+// The real outcrops are always among the answers that the guide considers.
+pub proof fn never_loses_the_truth(trip: Expedition, color: Color) {
+  claim if theories.fitting(trip.notebook) returns found {
+    any theory in found.of(color) {
+      every valley, outcrop in trip.bedrock {
+        theory.valleys.has(valley) == (outcrop?.color == color)
+      }
+    }
+  }
+
+  (rock, loads) = (trip.bedrock, trip.loads)
+  truth.explains_the_counts(trip.notebook, rock, loads, :blue)
+  truth.explains_the_counts(trip.notebook, rock, loads, :red)
+  blue = Layout {
+    valleys: truth.sources(rock, :blue, rock.size),
+    amounts: truth.amounts(rock, loads, :blue, rock.size),
+  }
+
+  red = Layout {
+    valleys: truth.sources(rock, :red, rock.size),
+    amounts: truth.amounts(rock, loads, :red, rock.size),
+  }
+
+  prove every valley in blue.valleys { not red.valleys.has(valley) }
+  theories.considers(trip.notebook, blue, red)
+}
+
+// A player who flags what the guide calls the only answer finds every outcrop.
+pub proof fn her_only_answer_is_right(trip: Expedition, valley: Int, color: Color) {
+  require trip.notebook.glacier.is_valley(valley)
+  claim if trip.advice() returns advice and advice.suggestion is none {
+    advice.hunch(color).valleys.has(valley) == (trip.bedrock[valley]?.color == color)
+  }
+
+  // She also has no suggestion once every place has been counted, and then this valley has been.
+  guess = trip.advice().hunch(color).valleys
+  if trip.notebook.samples.first_where(it => it.reach == valley) is some(count) {
+    prove every amounts: List<Int> {
+      if explanations.explains(trip.notebook, color, guess, amounts) {
+        guess.has(valley) == (count.shares.of(color) > 0)
+      }
+    } by {
+      explanations.leaves_a_trace(
+        trip.notebook.glacier.reaches[valley],
+        trip.notebook.glacier.supplies,
+        guess,
+        amounts,
+      )
+    }
+  } else {
+    guide.is_down_to_one(trip.notebook, valley, color)
+    never_loses_the_truth(trip, color)
   }
 }
 

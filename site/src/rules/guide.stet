@@ -24,6 +24,12 @@ pub fn advise(notebook: Notebook) -> Advice {
     notebook.glacier.has(it.reach) and not notebook.has_sampled(it.reach)
   }
 
+  // She has a stop to suggest until one answer is left, or there's nowhere left to count.
+  spec answers = theories.fitting(notebook)
+  claim (result.suggestion is none)
+    == ((answers.blue.size == 1 and answers.red.size == 1)
+      or every reach in 0..notebook.glacier.reaches.size { notebook.has_sampled(reach) })
+
   // Her guess never puts both colors in one valley.
   claim every valley in result.blue.valleys { not result.red.valleys.has(valley) }
 
@@ -35,7 +41,6 @@ pub fn advise(notebook: Notebook) -> Advice {
   }
 
   // Her guess is one of the answers that fit the counts, and none of them is likelier.
-  spec answers = theories.fitting(notebook)
   claim any blue in answers.blue {
     any red in answers.red {
       blue.valleys == result.blue.valleys
@@ -53,6 +58,16 @@ pub fn advise(notebook: Notebook) -> Advice {
     suggestion: suggest(notebook, fitting),
     blue: Hunch { valleys: blue.valleys, odds: odds(fitting.blue, valley_count) },
     red: Hunch { valleys: red.valleys, odds: odds(fitting.red, valley_count) },
+  }
+}
+
+// If she suggests nothing while some place is uncounted, then her guess is the only theory left.
+pub proof fn is_down_to_one(notebook: Notebook, uncounted: Int, color: Color) {
+  require notebook.glacier.has(uncounted) and not notebook.has_sampled(uncounted)
+  claim if advise(notebook) returns advice and advice.suggestion is none {
+    theories.fitting(notebook) returns _ and every theory in theories.fitting(notebook).of(color) {
+      theory.valleys == advice.hunch(color).valleys
+    }
   }
 }
 

@@ -44,6 +44,16 @@ pub fn fitting(notebook: Notebook) -> Theories {
   Theories { blue: leaving_room(blue, red), red: leaving_room(red, blue) }
 }
 
+// That claim of `fitting`, for one pair.
+pub proof fn considers(notebook: Notebook, blue: Layout, red: Layout) {
+  require explains(notebook, :blue, blue.valleys, blue.amounts)
+  require explains(notebook, :red, red.valleys, red.amounts)
+  require every valley in blue.valleys { not red.valleys.has(valley) }
+  claim if fitting(notebook) returns found {
+    lists(found.blue, blue.valleys, blue.amounts) and lists(found.red, red.valleys, red.amounts)
+  }
+}
+
 pub spec fn is_sound(notebook: Notebook, color: Color, theory: Theory) -> Bool {
   theory.yields.size > 0
     and every amounts in theory.yields { explains(notebook, color, theory.valleys, amounts) }
