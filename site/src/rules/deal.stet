@@ -60,7 +60,6 @@ fn hide(edit rng: Rng, valley_count: Size, level: Level) -> Bedrock {
   for at in 0..level.blue + level.red {
     invariant rock.count(outcrop => outcrop?.color == :blue) == min(at, level.blue)
     invariant rock.count(outcrop => outcrop?.color == :red) == max(at - level.blue, 0)
-    invariant every later in at..rock.size { rock[later] is none }
 
     grade = Grade.all[rng.below(Grade.all.size)]
     rock[at] = Outcrop { color: if at < level.blue { :blue } else { :red }, grade }

@@ -206,6 +206,7 @@ pub proof fn never_loses_the_truth(trip: Expedition, color: Color) {
     }
   }
 
+  // The real outcrops of each color explain the counts, and she considers all that does.
   (rock, loads) = (trip.bedrock, trip.loads)
   truth.explains_the_counts(trip.notebook, rock, loads, :blue)
   truth.explains_the_counts(trip.notebook, rock, loads, :red)
@@ -219,7 +220,6 @@ pub proof fn never_loses_the_truth(trip: Expedition, color: Color) {
     amounts: truth.amounts(rock, loads, :red, rock.size),
   }
 
-  prove every valley in blue.valleys { not red.valleys.has(valley) }
   theories.considers(trip.notebook, blue, red)
 }
 

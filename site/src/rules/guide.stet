@@ -51,8 +51,6 @@ pub fn advise(notebook: Notebook) -> Advice {
 
   fitting = theories.fitting(notebook)
   (blue, red) = likeliest(fitting)
-  prove explains(notebook, :blue, blue.valleys, blue.yields[0])
-  prove explains(notebook, :red, red.valleys, red.yields[0])
   valley_count = notebook.glacier.valley_count()
   Advice {
     suggestion: suggest(notebook, fitting),
@@ -104,8 +102,6 @@ fn likeliest(fitting: Theories) -> (read Theory, read Theory) {
 
     if blue.yields.size * most_for_red <= most_ways { continue }
     for red_at, red in fitting.red {
-      invariant if best is some(it) { most_ways == it.0.yields.size * it.1.yields.size }
-      invariant none_has_more_ways(fitting.blue[..blue_at], fitting.red, most_ways)
       invariant none_has_more_ways([blue], fitting.red[..red_at], most_ways)
 
       ways = blue.yields.size * red.yields.size

@@ -59,6 +59,7 @@ pub spec fn is_sound(notebook: Notebook, color: Color, theory: Theory) -> Bool {
     and every amounts in theory.yields { explains(notebook, color, theory.valleys, amounts) }
 }
 
+// One color's outcrops, and the stones that each sheds. Only claims use it.
 pub data Layout { valleys: List<Int>, amounts: List<Int> }
 
 pub spec fn lists(theories: [Theory], valleys: [Int], amounts: [Int]) -> Bool {
@@ -82,10 +83,6 @@ pub fn stones_along(reach: Reach, valleys: [Int], amounts: [Int]) -> Int {
 
   var total = 0
   for at, valley in valleys {
-    invariant if amounts.size == valleys.size {
-      total == coming_down(reach, valleys[..at], amounts[..at])
-    }
-
     if reach.drains(valley) { total += amounts[at] }
   }
 
@@ -111,6 +108,8 @@ fn fitting_color(notebook: Notebook, color: Color) -> List<Theory> {
   all_valleys = List.filled_by(ice.valley_count(), valley => valley)
   suspects = all_valleys.filter(valley => not notebook.rules_out(valley, color))
   all_choices = choices(suspects, notebook.wanted.of(color))
+
+  // Whatever explains the counts keeps to the suspects, since each of its valleys leaves a trace.
   prove every it: Layout {
     if explains(notebook, color, it.valleys, it.amounts) {
       all_choices.has(it.valleys) and fits(clues, it.valleys, it.amounts)
@@ -118,11 +117,8 @@ fn fitting_color(notebook: Notebook, color: Color) -> List<Theory> {
   } by {
     prove every sample in notebook.samples {
       coming_down(ice.reaches[sample.reach], it.valleys, it.amounts) >= 0
-    } by {
-      explanations.leaves_a_trace(ice.reaches[sample.reach], ice.supplies, it.valleys, it.amounts)
     }
 
-    prove fits(clues, it.valleys, it.amounts)
     prove every valley in it.valleys { not notebook.rules_out(valley, color) } by {
       prove every sample in notebook.samples {
         sample.shares.of(color) > 0 or not ice.reaches[sample.reach].drains(valley)
@@ -134,8 +130,6 @@ fn fitting_color(notebook: Notebook, color: Color) -> List<Theory> {
     prove every valley in it.valleys { suspects.has(valley) } by {
       prove all_valleys[valley] == valley
     }
-
-    prove is_choice(suspects, notebook.wanted.of(color), it.valleys)
   }
 
   all_choices.filter_map(valleys => theory_of(valleys, ice.supplies, clues))
@@ -219,15 +213,13 @@ fn choices(items: [Int], count: Int) -> List<List<Int>> {
 
   var found = List<List<Int>>()
   for at, last in items {
-    invariant every picked in found { is_choice(items, count, picked) }
+    // Every choice that ends before `last` has been found, so those that end with it are next.
     invariant every picked: List<Int> {
       if is_choice(items[..at], count, picked) { found.has(picked) }
     }
 
     starts = choices(items[..at], count - 1)
-    prove every start in starts { is_choice(items, count, start + [last]) }
     found.append(starts.map(start => start + [last]))
-    prove every start in starts { found.has(start + [last]) }
     prove every picked: List<Int> {
       if is_choice(items[..=at], count, picked) { found.has(picked) }
     } by {

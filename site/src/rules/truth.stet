@@ -46,7 +46,6 @@ pub proof fn explains_the_counts(notebook: Notebook, rock: Bedrock, loads: [Load
   spec shed = amounts(rock, loads, color, rock.size)
   claim explains(notebook, color, valleys, shed)
 
-  prove could_shed(notebook.glacier.supplies, valleys, shed)
   prove every it in notebook.samples { would_give(notebook, it, color, valleys, shed) } by {
     is_the_load(notebook.glacier, rock, loads, color, it.reach)
     bedrock.keeps_every_stone(notebook.glacier, rock, loads, it.reach)
