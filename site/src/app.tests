@@ -49,6 +49,17 @@ test "a count shows in the tray, in words and on the map, and can't be paid for 
   expect not tab.is_visible("Count stones here")
 }
 
+test "a tag gives each share in its own color" {
+  tab = open_tab("/")
+  for place in ["Vole to Yarrow", "Vole", "Yarrow", "Wolf"] { count_at(tab, place) }
+
+  tags = [52, 26, 28, 27].map(reach => {
+    [".blue", ".red", ".absent"].map(kind => texts(tab, "#place-{reach} .share{kind}").join(""))
+  })
+
+  expect tags == [["27%", "10%", ""], ["", "20%", ""], ["80%", "", ""], ["", "", "0%"]]
+}
+
 test "a count with none of a color clears the valleys above it of that color" {
   tab = open_tab("/")
   count_at(tab, "Ibex to Kite")
@@ -95,6 +106,14 @@ test "the right flags win, and only then does the map show the outcrops" {
     == ["fair blue, 15 a century", "small red, 14 a century", "rich blue, 40 a century"]
   expect count(tab, "#place-13 .outcrop.blue, #place-26 .outcrop.red, #place-28 .outcrop.blue") == 3
   expect count(tab, ".outcrop") == 3
+
+  // A richer outcrop is drawn larger.
+  sizes = [26, 13, 28].map(valley => {
+    scale = tab.attribute(css("#place-{valley} .outcrop"), "transform") else ""
+    scale.replace("scale(", "").replace(")", "").to_float() else panic("an outcrop has a scale")
+  })
+
+  expect sizes[0] < sizes[1] < sizes[2]
   pick(tab, "Owl")
   expect not tab.is_visible("Count stones here") and not tab.is_visible("Flag blue")
 }

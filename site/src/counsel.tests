@@ -48,6 +48,15 @@ test "the guide's odds are the ones that the counts leave" {
   }
 }
 
+test "a valley's blue arc and fan are on its left and its red ones on its right, so all show" {
+  tab = open_tab("/")
+  tab.click("Ask the guide")
+  (color, sweep) = each(("blue", 0), ("red", 1))
+  expect tab.attribute(css("#place-26 .arc.{color}"), "d")
+    == "M0 -12.5A12.5 12.5 0 0 {sweep} 0 12.5"
+  expect tab.attribute(css(".fan.{color}[data-valley=Vole]"), "d") == "M0 -1A1 1 0 0 {sweep} 0 1Z"
+}
+
 test "the guide pays no heed to flags, and asking twice counts once" {
   tab = open_tab("/")
   tab.click("Ask the guide")

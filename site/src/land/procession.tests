@@ -29,6 +29,20 @@ test "blue boulders are only on the ice below their outcrop" {
   expect blue.all(point => nodes.any(node => sheet.distance(node.at, point) < 33.0))
 }
 
+test "each valley's boulders take the color of its own outcrop" {
+  atlas = Atlas(9)
+  all_lanes = lanes.lanes(atlas)
+  for valley in 0..30 {
+    var rock: Bedrock = List.filled(30, none)
+    rock[valley] = Outcrop { color: :red, grade: :small }
+
+    // In the first month, each valley has dropped one boulder.
+    on_ice = procession(atlas, all_lanes, rock, 1).on_ice
+    expect (on_ice.blue.size, on_ice.red.size, on_ice.plain.size) == (0, 1, 29)
+    expect sheet.distance(on_ice.red[0], atlas.spot(valley)) < 7.0
+  }
+}
+
 test "the descent lasts long enough for every valley's stones to arrive" {
   for lane in lanes.lanes(Atlas(each(1..=20))) {
     expect trail(lane, descent.last_month) == lane.points

@@ -196,6 +196,14 @@ pub proof fn never_rules_out_a_source(trip: Expedition, valley: Int, color: Colo
   }
 }
 
+// It does dim every valley above a count, for each color that isn't at that place.
+pub proof fn rules_out_all_above(trip: Expedition, reach: Int, valley: Int, color: Color) {
+  require trip.notebook.has_sampled(reach) and trip.notebook.glacier.flows_to(valley, reach)
+  claim if trip.notebook.rules_out(valley, color) returns false { trip.loads[reach].of(color) > 0 }
+
+  glacier.drains_what_flows_to_it(trip.notebook.glacier, valley, reach)
+}
+
 // The real outcrops are always among the answers that the guide considers.
 pub proof fn never_loses_the_truth(trip: Expedition, color: Color) {
   claim if theories.fitting(trip.notebook) returns found {

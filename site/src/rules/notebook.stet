@@ -20,6 +20,10 @@ pub fn Notebook.has_sampled(self, reach: Int) -> Bool {
 }
 
 pub fn Notebook.shares_at(self, reach: Int) -> Shares? {
+  // A place shows its own count, and shows none until it's been counted.
+  claim (result is none) == every sample in @samples { sample.reach != reach }
+  claim if result is some(shares) { @samples.has(Sample { reach, shares }) }
+
   @samples.first_where(sample => sample.reach == reach)?.shares
 }
 
