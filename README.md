@@ -19,38 +19,49 @@ It's written in Stet, whose pages are experimental. It has only been tried in Ch
 
 ### Proved
 
-These hold for every glacier and every way to place outcrops on it, in any call that returns.
+These hold for every glacier and every way to place outcrops on it, in any call that returns. No proof says that a call won't panic, or what a view draws.
 
 - **Loads add up.** Below a junction, the whole-number load of blue, of red and of plain is the sum of the two that enter it. A place's total is the sum of what its valleys shed, wherever the outcrops are.
-- **Stones travel only downstream.** A color is at a place just when an outcrop of that color is upstream of it. In the descent, a boulder's distance down its lane never shrinks as time goes on. Turning that distance into a point on the map is only tested.
-- **The guide doesn't look at the outcrops.** Two games with the same notebook get the same advice. A notebook holds just the glacier's shape and supplies, how many outcrops there are, and the counts so far. She never suggests a place that has been counted.
-- **Counts are true.** Blue and red are the real shares, rounded up to a whole percent, so a trace is never missed or made up. The range of stones for a share is just those that would round to it. The counts never rule out the valley that a color really comes from.
-- **The game is fair.** The foot is counted for free, and any other place costs one stop, once. You can't count more often than you have stops, or plant more flags of a color than it has outcrops. The score is the number of outcrops with a flag of their own color, and the game gives out the answer only when it's over.
+- **Stones travel only downstream.** A color is at a place just when an outcrop of that color is upstream of it. In the descent, a boulder's distance down its lane never shrinks as time goes on, within a step of the lane or between steps. Laying the lane on the map, and the boulder on the lane, is only tested.
+- **The guide doesn't look at the outcrops.** On one map, two games in play with the same notebook and stops get the same words, fans and beacon. A notebook holds just the glacier's shape and supplies, how many outcrops there are, and the counts so far. She never suggests a place that has been counted. Copying her words, fans and beacon onto the page is only tested.
+- **The guide considers just the answers that fit.** Each would give every count, none that would is left out, and the true one is always among them. When she has no more stops to suggest, her answer is the true one.
+- **Her last guess could be true, and is her likeliest.** It would give every count, and has no valley in both colors. No other answer that she lists has more ways to grade its outcrops. That she lists each answer and each way only once is only tested.
+- **Counts are true.** Blue and red are the real shares, rounded up to a whole percent, so a trace is never missed or made up. The range of stones for a share is just those that would round to it. A count with none of a color rules out every valley above it, and the counts never rule out the valley that a color really comes from.
+- **The game is fair.** A deal has its level's outcrops and stops, and no flags. The foot is counted for free, and any other place costs one stop, once. No move shifts an outcrop, adds a stop or rubs out a count. You can't count more often than you have stops, or plant more flags of a color than it has outcrops. The score is the number of outcrops with a flag of their own color, and the game gives out the answer only when it's over.
+- **A finished game stays finished.** No move changes it. The journal never saves other moves over it, and it opens finished, for as long as it's among the latest twenty. That the page saves each move, and takes up another tab's, is only tested.
+
+### Checked by the compiler
+
+- **The page doesn't peek at a copy of the game.** Only the Reveal button and the replay of a saved game can finish one. Only those replays, the player's count and the guide's trial runs can count in one. Only game.stet can deal, and only the dealer can make a game. These rules are at the top of app.stet and in package.stet. They trust the few functions that they name, and can't stop someone from writing a second dealer.
 
 ### Checked on every deal
 
-- Following the guide leaves one answer, with two stops to spare. A deal that fails this is thrown back.
+- Following the guide leaves one answer, with two stops to spare. A deal that fails this is thrown back. That some deal always passes is only tested.
 
 ### Only tested
 
-- The guide considers just the answers that fit the counts, which is compared with brute force on a five-valley glacier. Her choice of stop and her odds have examples that were worked by hand. The odds are approximate, since she weighs each color by itself.
-- The ice on the map joins up as the rules say, and doesn't cross itself.
+- **A link or a saved game opens the same puzzle.** The junctions, supplies and outcrops of about sixty glaciers are recorded at all three levels, in puzzles.tests. A change that moved only other glaciers would get by.
+- **The guide's stop is the one that tells most.** That, her odds, her answers and her guess are compared with a slow guide that tries every layout, at all three levels, on a crowded seven-valley glacier and on real ones. The odds are approximate, since she weighs each color by itself.
+- What she shows is about the game as it now stands. That's checked after every event in the page's tests.
+- The ice on the map joins up as the rules say, and doesn't cross itself. Each lane leads downstream, and drawn boulders are followed from their outcrop until they rest.
 - Each dot in the descent is five stones, in its outcrop's proportion, and none is lost.
-- All that the page shows and does: its figures, tray, tags, notebook, keys, saving, links and phone layout.
+- A tab that missed another's moves takes them up before it makes its own. Two saves within a few milliseconds may still lose one, since browsers don't lock their storage.
+- All else that the page shows and does: its figures, tray, tags, notebook, keys, saving, links and phone layout.
 
 ## Choices that the brief left open
 
 - A count has no sampling noise, so the puzzle is one of reasoning. The doubt comes from dilution and rounding.
 - An outcrop is at the head of a valley, and colors 20%, 50% or 80% of its stones. No valley has two.
-- A puzzle is dealt again from its number each time it's opened. So a change to how maps are grown, how outcrops are dealt or how the guide chooses may change what old links and saved games open.
+- A puzzle is dealt again from its number each time it's opened. So a change to how maps are grown, how outcrops are dealt or how the guide chooses may change what old links and saved games open, and mustn't be made if it does.
 - The answer is worked out in the browser, so it's hidden from the guide and the screen, but not from a debugger.
 
 ## The code
 
 | In site/src | |
 |-|-|
-| rules/ | Stones, loads, one game, the guide and the descent, with the claims. It has no vars or views. |
+| rules/ | Stones, loads, one game, the guide and the descent, with the claims. It has no vars or views. explanations.stet and truth.stet are only for proofs. |
 | land/ | Plain functions that grow a glacier's map, its lanes of ice and its mountains. |
+| briefing.stet | The guide's words, fans and beacon, as plain values. |
 | game.stet, playback.stet, journal.stet | The page's state, and what's saved. |
 | map/, panel/ and the rest | The views. |
 
