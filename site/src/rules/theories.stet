@@ -32,16 +32,29 @@ pub fn fitting(notebook: Notebook) -> Theories {
 
   // Each leaves room for the other color.
   claim every blue in result.blue {
-    any red in result.red { blue.is_apart_from(red) }
+    any red in result.red { are_apart(blue, red) }
   }
 
   claim every red in result.red {
-    any blue in result.blue { blue.is_apart_from(red) }
+    any blue in result.blue { are_apart(red, blue) }
   }
 
   blue = fitting_color(notebook, :blue)
   red = fitting_color(notebook, :red)
-  Theories { blue: leaving_room(blue, red), red: leaving_room(red, blue) }
+
+  // A pair that's apart leaves room for each other, so neither is dropped.
+  kept = Theories { blue: leaving_room(blue, red), red: leaving_room(red, blue) }
+  prove every one in blue {
+    every other in red { are_apart(one, other) == are_apart(other, one) }
+  }
+
+  prove every one in blue {
+    every other in red {
+      if are_apart(one, other) { kept.blue.has(one) and kept.red.has(other) }
+    }
+  }
+
+  kept
 }
 
 // That claim of `fitting`, for one pair.
@@ -72,7 +85,13 @@ pub fn Theories.of(self, color: Color) -> [Theory] {
 
 // No valley has two outcrops.
 pub fn Theory.is_apart_from(self, other: Theory) -> Bool {
+  claim result == are_apart(self, other)
+
   not @valleys.any(valley => other.valleys.has(valley))
+}
+
+spec fn are_apart(one: Theory, other: Theory) -> Bool {
+  every valley in one.valleys { not other.valleys.has(valley) }
 }
 
 pub fn Theory.touches(self, reach: Reach) -> Bool { @valleys.any(valley => reach.drains(valley)) }
@@ -90,6 +109,16 @@ pub fn stones_along(reach: Reach, valleys: [Int], amounts: [Int]) -> Int {
 }
 
 fn leaving_room(theories: [Theory], others: [Theory]) -> List<Theory> {
+  claim every one in result {
+    theories.has(one) and any other in others { are_apart(one, other) }
+  }
+
+  claim every one in theories {
+    every other in others {
+      if are_apart(one, other) { result.has(one) }
+    }
+  }
+
   theories.filter(theory => others.any(other => theory.is_apart_from(other)))
 }
 
