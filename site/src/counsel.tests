@@ -103,3 +103,15 @@ test "her last guess weighs both colors together" {
   expect last_guess(90, places)
     == "With no stops left, I’d guess blue in Ibex and Kite; red in Fox."
 }
+
+test "her odds allow for the valley that the other color needs" {
+  tab = open_tab("/?glacier=35&level=stroll")
+  for place in ["Kite to Raven", "Alder to Cairn"] { count_at(tab, place) }
+
+  // Blue fits three valleys, and red fits two of those, one of which is Aster. That makes four
+  // answers, and blue is in Aster in just one.
+  tab.click("Ask the guide")
+  expect texts(tab, ".saying") == [
+    "Aster should tell us the most. Blue is about 25% likely there, and red is about 50% likely.",
+  ]
+}
