@@ -4,7 +4,7 @@ import random
 import ../land/atlas { Atlas }
 import ./deal { Level }
 import ./expedition { Expedition }
-import ./glacier { Glacier, Junction }
+import ./glacier { Glacier, Junction, Reach }
 import ./guide
 import ./notebook { Notebook }
 import ./stones { Color, Grade, Outcrop }
@@ -66,8 +66,15 @@ fn answers(blues: [Layout], reds: [Layout]) -> Map<Answer, Int> {
   ways
 }
 
-fn part(layouts: [Layout], is_so: fn(Layout) -> Bool) -> F64 {
-  F64(layouts.count(is_so)) / F64(layouts.size)
+// Of all the ways that both colors could lie, the part that would show this one at a place.
+fn part(ways: Map<Answer, Int>, color: Color, place: Reach) -> F64 {
+  var showing = 0
+  for answer, times in ways {
+    valleys = if color == :blue { answer.0 } else { answer.1 }
+    if valleys.any(valley => place.first <= valley < place.end) { showing += times }
+  }
+
+  F64(showing) / F64(ways.values().sum())
 }
 
 fn doubt<T: Key + Copy>(outcomes: [T]) -> F64 {
@@ -96,16 +103,18 @@ fn expect_the_same_advice(book: Notebook) {
     })
 
     expect considered.size == layouts.size and Set.of(considered) == Set.of(layouts)
-    expect advice.hunch(color).odds
-      == List.filled_by(book.glacier.supplies.size, at => part(layouts, it => it.valleys.has(at)))
+    expect advice.hunch(color).odds == List.filled_by(
+      book.glacier.supplies.size,
+      at => part(ways, color, book.glacier.reaches[at]),
+    )
   }
 
   expect ways.get((advice.blue.valleys, advice.red.valleys)) == ways.values().max()
   expect (advice.suggestion is none) == (ways.size == 1)
 
   next = advice.suggestion else return
-  expect next.blue_chance == part(blues, it => it.share_at(book.glacier, next.reach) > 0)
-  expect next.red_chance == part(reds, it => it.share_at(book.glacier, next.reach) > 0)
+  expect next.blue_chance == part(ways, :blue, book.glacier.reaches[next.reach])
+  expect next.red_chance == part(ways, :red, book.glacier.reaches[next.reach])
   bits = List.filled_by(book.glacier.reaches.size, reach => {
     bits_learned(blues, book.glacier, reach) + bits_learned(reds, book.glacier, reach)
   })
