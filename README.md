@@ -41,7 +41,7 @@ These hold for every glacier and every way to place outcrops on it, in any call 
 ### Only tested
 
 - **A link or a saved game opens the same puzzle.** The junctions, supplies and outcrops of about sixty glaciers are recorded at all three levels, in puzzles.tests. A change that moved only other glaciers would get by.
-- **The guide's stop is the one that tells most.** That, her odds, her answers and her guess are compared with a slow guide that tries every layout, at all three levels, on a crowded seven-valley glacier and on real ones. The odds are approximate, since she weighs each color by itself.
+- **The guide's odds count every way that both colors could lie, and her stop is the one that tells most, taking each color by itself.** Those, her answers and her guess are compared with a slow guide that tries every layout, at all three levels, on a crowded seven-valley glacier and on real ones.
 - What she shows is about the game as it now stands. That's checked after every event in the page's tests.
 - The ice on the map joins up as the rules say, and doesn't cross itself. Each lane leads downstream, and drawn boulders are followed from their outcrop until they rest.
 - Each dot in the descent is five stones, in its outcrop's proportion, and none is lost.

@@ -3,6 +3,7 @@ import random { Rng }
 import ./bedrock { Bedrock }
 import ./expedition { Expedition }
 import ./glacier { Glacier }
+import ./guide
 import ./notebook { Wanted }
 import ./stones { Grade, Outcrop }
 
@@ -36,9 +37,9 @@ pub fn deal(glacier: Glacier, level: Level, seed: Int) -> Expedition {
 // The stops that the guide would use from here to leave one answer, or none if she'd run out.
 fn guided_stops(take trip: Expedition) -> Int? {
   var used = 0
-  while trip.advice().suggestion is some(next) {
-    if not trip.can_count(next.reach) { return none }
-    trip.count(next.reach)
+  while guide.next_stop(trip.notebook) is some(reach) {
+    if not trip.can_count(reach) { return none }
+    trip.count(reach)
     used += 1
   }
 

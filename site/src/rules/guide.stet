@@ -14,6 +14,10 @@ pub data Hunch { valleys: List<Int>, odds: List<F64> }
 // There's no suggestion once the counts leave only one answer.
 pub data Advice { suggestion: Suggestion?, blue: Hunch, red: Hunch }
 
+// One color's theory, and the ways that all the outcrops could lie if it's true. Each way that fits
+// the counts is taken to be as likely as any other.
+data Weighed { theory: read Theory, ways: Int }
+
 pub fn Advice.hunch(self, color: Color) -> read Hunch {
   if color == :blue { @blue } else { @red }
 }
@@ -23,6 +27,9 @@ pub fn advise(notebook: Notebook) -> Advice {
   claim if result.suggestion is some(it) {
     notebook.glacier.has(it.reach) and not notebook.has_sampled(it.reach)
   }
+
+  // She suggests the same stops as in the trial run that the deal had to pass.
+  claim result.suggestion?.reach == next_stop(notebook)
 
   // She has a stop to suggest until one answer is left, or there's nowhere left to count.
   spec answers = theories.fitting(notebook)
@@ -51,13 +58,21 @@ pub fn advise(notebook: Notebook) -> Advice {
 
   fitting = theories.fitting(notebook)
   (blue, red) = likeliest(fitting)
-  valley_count = notebook.glacier.valley_count()
+  (blues, reds) = (weigh(fitting.blue, fitting.red), weigh(fitting.red, fitting.blue))
+  ice = notebook.glacier
   Advice {
-    suggestion: suggest(notebook, fitting),
-    blue: Hunch { valleys: blue.valleys, odds: odds(fitting.blue, valley_count) },
-    red: Hunch { valleys: red.valleys, odds: odds(fitting.red, valley_count) },
+    suggestion: best_stop(notebook, fitting).map(reach => Suggestion {
+      reach,
+      blue_chance: chance(blues, theory => theory.touches(ice.reaches[reach])),
+      red_chance: chance(reds, theory => theory.touches(ice.reaches[reach])),
+    }),
+    blue: Hunch { valleys: blue.valleys, odds: odds(blues, ice.valley_count()) },
+    red: Hunch { valleys: red.valleys, odds: odds(reds, ice.valley_count()) },
   }
 }
+
+// Just the stop that she'd suggest, which is quicker to find than all her advice.
+pub fn next_stop(notebook: Notebook) -> Int? { best_stop(notebook, theories.fitting(notebook)) }
 
 // If she suggests nothing while some place is uncounted, then her guess is the only theory left.
 pub proof fn is_down_to_one(notebook: Notebook, uncounted: Int, color: Color) {
@@ -69,21 +84,16 @@ pub proof fn is_down_to_one(notebook: Notebook, uncounted: Int, color: Color) {
   }
 }
 
-fn suggest(notebook: Notebook, fitting: Theories) -> Suggestion? {
+// This weighs each color by itself. Deals depend on its choices, so it has to go on doing so.
+fn best_stop(notebook: Notebook, fitting: Theories) -> Int? {
   if fitting.blue.size == 1 and fitting.red.size == 1 { return none }
 
   ice = notebook.glacier
   unvisited = range_of(ice.reaches.size).filter(at => not notebook.has_sampled(at))
-  best = try unvisited.max_by(at => {
+  unvisited.max_by(at => {
     (reach, total) = (ice.reaches[at], ice.total(at))
     information(fitting.blue, reach, total) + information(fitting.red, reach, total)
   })
-
-  Suggestion {
-    reach: best,
-    blue_chance: chance(fitting.blue, theory => theory.touches(ice.reaches[best])),
-    red_chance: chance(fitting.red, theory => theory.touches(ice.reaches[best])),
-  }
 }
 
 fn range_of(size: Size) -> List<Int> { List.filled_by(size, at => at) }
@@ -124,14 +134,21 @@ spec fn none_has_more_ways(blues: [Theory], reds: [Theory], ways: Int) -> Bool {
   }
 }
 
-fn odds(fitting: [Theory], valley_count: Size) -> List<F64> {
-  List.filled_by(valley_count, valley => chance(fitting, theory => theory.valleys.has(valley)))
+// A theory is likelier the more room it leaves for the other color.
+fn weigh(fitting: [Theory], others: [Theory]) -> List<Weighed> {
+  fitting.map(theory => {
+    room = others.sum(other => if theory.is_apart_from(other) { other.yields.size } else { 0 })
+    Weighed { theory, ways: theory.yields.size * room }
+  })
 }
 
-// Each way of grading the outcrops that fits the counts is taken to be as likely as any other.
-fn chance(fitting: [Theory], is_so: fn(Theory) -> Bool) -> F64 {
-  favorable = fitting.sum(theory => if is_so(theory) { theory.yields.size } else { 0 })
-  F64(favorable) / F64(fitting.sum(theory => theory.yields.size))
+fn odds(weighed: [Weighed], valley_count: Size) -> List<F64> {
+  List.filled_by(valley_count, valley => chance(weighed, theory => theory.valleys.has(valley)))
+}
+
+fn chance(weighed: [Weighed], is_so: fn(Theory) -> Bool) -> F64 {
+  favorable = weighed.sum(it => if is_so(it.theory) { it.ways } else { 0 })
+  F64(favorable) / F64(weighed.sum(it => it.ways))
 }
 
 // The bits that a count here should give about *where* one color's outcrops are. That's the doubt
