@@ -155,3 +155,26 @@ test "a game that ended unsaved isn't reopened by another tab's save" {
   wait(1s)
   expect texts(tab, "#verdict") == ["You found every outcrop!"]
 }
+
+// Browsers don't lock their storage, so another tab's save may carry an older copy of this game.
+test "a count isn't rubbed out by a save that crossed it" {
+  tab = open_tab("/")
+  count_at(tab, "Owl")
+  older = tab.stored(:local, "journal")
+  count_at(tab, "Jay")
+  tab.store(:local, "journal", older)
+  wait(1s)
+  expect texts(tab, ".stops strong, .log td .link") == ["8 stops left", "The foot", "Owl", "Jay"]
+}
+
+test "a finished game isn't reopened by a save that crossed its end" {
+  tab = open_tab("/")
+  tab.set_frame_rate(1)
+  count_at(tab, "Owl")
+  older = tab.stored(:local, "journal")
+  win(tab)
+  tab.store(:local, "journal", older)
+  wait(1s)
+  tab.reload()
+  expect texts(tab, "#verdict") == ["You found every outcrop!"]
+}
