@@ -41,6 +41,10 @@ pub fn Journal.keep(edit self, moves: Moves) {
   spec earlier = (old self).moves_in(moves.puzzle)
   claim @moves_in(moves.puzzle) == if earlier.is_over { earlier } else { moves }
 
+  // However little the tab knew, its save rubs out no count, and no question to the guide.
+  claim @moves_in(moves.puzzle).stops.starts_with(earlier.stops)
+  claim @moves_in(moves.puzzle).times_asked >= earlier.times_asked
+
   // No other game is changed, and one is only dropped to keep the journal to twenty.
   spec others = (old @games).filter(other => other.puzzle != moves.puzzle)
   claim @games == others[max(others.size - 19, 0)..] + [@moves_in(moves.puzzle)]

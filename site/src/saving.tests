@@ -178,3 +178,44 @@ test "a finished game isn't reopened by a save that crossed its end" {
   tab.reload()
   expect texts(tab, "#verdict") == ["You found every outcrop!"]
 }
+
+test "whichever older copy of a game is saved over it, its counts, questions and end come back" {
+  set_time_limit(120s)
+  tab = open_tab("/")
+  tab.set_frame_rate(1)
+  set_out(tab, "9", "Trek")
+  var copies = List<Text?>()
+  for move in ["Owl", "ask", "Elk", "ask", "win"] {
+    copies.push(tab.stored(:local, "journal"))
+    match move {
+      "ask" => tab.click("Ask the guide")
+      "win" => win(tab)
+      else => count_at(tab, move)
+    }
+
+    panel = ".stops strong, .log td, .saying, #verdict, .effort"
+    (shown, latest) = (texts(tab, panel), tab.stored(:local, "journal"))
+    for older in copies {
+      tab.store(:local, "journal", older)
+      wait(10ms)
+      expect texts(tab, panel) == shown and tab.stored(:local, "journal") == latest
+    }
+  }
+}
+
+test "two tabs that count at the same moment both end up with both counts" {
+  set_time_limit(120s)
+  (one, other) = (open_tab("/"), open_tab("/", browser: "other"))
+  count_at(one, "Owl")
+  count_at(other, "Jay")
+
+  // The other's save lands last. It then hears whatever this tab saves in answer.
+  one.store(:local, "journal", other.stored(:local, "journal"))
+  wait(1s)
+  other.store(:local, "journal", one.stored(:local, "journal"))
+  wait(1s)
+  expect other.stored(:local, "journal") == one.stored(:local, "journal")
+  for tab in [one, other] {
+    expect texts(tab, ".stops strong, .log td .link") == ["8 stops left", "The foot", "Jay", "Owl"]
+  }
+}
