@@ -69,9 +69,12 @@ fn before_a_move() { @saved.read_again() }
 
 // Takes up the moves that another tab has made in this game, unless it has ended here.
 fn catch_up() {
-  if @trip.is_over { return }
-  moves = @saved.value.games.last_where(it => it.puzzle == @puzzle) else return
-  if moves != Moves.of(@puzzle, @trip, @times_asked) { resume() }
+  theirs = @saved.value.games.last_where(it => it.puzzle == @puzzle) else return
+  ours = Moves.of(@puzzle, @trip, @times_asked)
+
+  // Browsers don't lock their storage, so that tab's save may have crossed one of ours.
+  if theirs.is_behind(ours) { save() }
+  if not @trip.is_over and saved_moves() != ours { resume() }
 }
 
 // A number that isn't in the journal, so that its game is a new one.

@@ -39,7 +39,11 @@ pub fn Journal.moves_in(self, puzzle: Puzzle) -> Moves {
 // Makes this game the latest. One that has ended stays as it ended, whatever a tab sends later.
 pub fn Journal.keep(edit self, moves: Moves) {
   spec earlier = (old self).moves_in(moves.puzzle)
-  claim @moves_in(moves.puzzle) == if earlier.is_over { earlier } else { moves }
+  claim @moves_in(moves.puzzle)
+    == if earlier.is_over { earlier } else { earlier.followed_by(moves) }
+
+  // One save is enough, so a tab doesn't go on saving the same moves.
+  claim not @moves_in(moves.puzzle).is_behind(moves)
 
   // However little the tab knew, its save rubs out no count, and no question to the guide.
   claim @moves_in(moves.puzzle).stops.starts_with(earlier.stops)
@@ -51,8 +55,27 @@ pub fn Journal.keep(edit self, moves: Moves) {
 
   saved = @moves_in(moves.puzzle)
   @games.retain(other => other.puzzle != moves.puzzle)
-  @games.push(if saved.is_over { saved } else { moves })
+  @games.push(if saved.is_over { saved } else { saved.followed_by(moves) })
   if @games.size > games_kept { @games.remove_range(0, @games.size - games_kept) }
+}
+
+// A count can't be unseen, so both tabs' are kept. Flags can be moved, so the later ones stand.
+fn Moves.followed_by(self, later: Moves) -> Moves {
+  claim result.puzzle == later.puzzle and result.flags == later.flags
+  claim result.is_over == later.is_over
+  claim result.times_asked == @times_asked or result.times_asked == later.times_asked
+  claim every reach: Int {
+    result.stops.has(reach) == (@stops.has(reach) or later.stops.has(reach))
+  }
+
+  stops = @stops + later.stops.filter(reach => not @stops.has(reach))
+  Moves { ..later, stops, times_asked: max(@times_asked, later.times_asked) }
+}
+
+// Whether this copy of a game lacks something of another's that can't be taken back.
+pub fn Moves.is_behind(self, other: Moves) -> Bool {
+  lacks_a_count = other.stops.any(reach => not @stops.has(reach))
+  not @is_over and (other.is_over or lacks_a_count or @times_asked < other.times_asked)
 }
 
 pub fn Moves.of(puzzle: Puzzle, trip: Expedition, times_asked: Size) -> Moves {

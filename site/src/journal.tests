@@ -14,9 +14,9 @@ test "the journal keeps the twenty latest games, once each" {
     journal.keep(Moves { puzzle: stroll(number), stops: [number] })
   }
 
-  journal.keep(Moves { puzzle: stroll(5), stops: [0] })
+  journal.keep(Moves { puzzle: stroll(5), stops: [5, 0] })
   expect journal.games.size == 20
-  expect [1, 2, 5].map(number => journal.moves_in(stroll(number)).stops) == [[], [2], [0]]
+  expect [1, 2, 5].map(number => journal.moves_in(stroll(number)).stops) == [[], [2], [5, 0]]
 }
 
 test "a finished game isn't saved over, but becomes the latest" {
