@@ -25,3 +25,10 @@ test "a finished game isn't saved over, but becomes the latest" {
   journal.keep(Moves { puzzle: stroll(1), stops: [4], is_over: each(false, true) })
   expect journal.games == [Moves { puzzle: stroll(2) }, ended]
 }
+
+test "looking at twenty maps doesn't forget a game" {
+  var journal = Journal { games: [Moves { puzzle: stroll(99), stops: [3] }] }
+  for number in 1..=20 { journal.keep(Moves { puzzle: stroll(number) }) }
+  expect journal.moves_in(stroll(99)).stops == [3]
+  expect journal.games.last()?.puzzle == stroll(20)
+}
