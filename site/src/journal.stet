@@ -49,6 +49,11 @@ pub fn Journal.keep(edit self, moves: Moves) {
   claim @moves_in(moves.puzzle).stops.starts_with(earlier.stops)
   claim @moves_in(moves.puzzle).times_asked >= earlier.times_asked
 
+  // A game that's been begun is only forgotten in favor of twenty others that have.
+  claim @games.count(game => game.is_begun()) >= 20 or every game in old @games {
+    if game.is_begun() and game.puzzle != moves.puzzle { @games.has(game) }
+  }
+
   // No other game is changed, and one is only dropped to keep the journal to twenty.
   spec others = (old @games).filter(other => other.puzzle != moves.puzzle)
   claim @games == others[max(others.size - 19, 0)..] + [@moves_in(moves.puzzle)]
@@ -70,6 +75,10 @@ fn Moves.followed_by(self, later: Moves) -> Moves {
 
   stops = @stops + later.stops.filter(reach => not @stops.has(reach))
   Moves { ..later, stops, times_asked: max(@times_asked, later.times_asked) }
+}
+
+fn Moves.is_begun(self) -> Bool {
+  @is_over or @times_asked > 0 or not @stops.is_empty() or @flags.any(flag => flag is not none)
 }
 
 // Whether this copy of a game lacks something of another's that can't be taken back.

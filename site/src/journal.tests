@@ -32,3 +32,22 @@ test "looking at twenty maps doesn't forget a game" {
   expect journal.moves_in(stroll(99)).stops == [3]
   expect journal.games.last()?.puzzle == stroll(20)
 }
+
+test "one move of any kind keeps a game in a full journal, until a move is made in a new one" {
+  begun = each(
+    Moves { puzzle: stroll(99), stops: [3] },
+    Moves { puzzle: stroll(99), flags: [none, :red] },
+    Moves { puzzle: stroll(99), times_asked: 1 },
+    Moves { puzzle: stroll(99), is_over: true },
+  )
+  games = List.filled_by(20, at => Moves { ..begun, puzzle: stroll(at + 1) })
+  var journal = Journal { games }
+  for number in 97..=99 {
+    look = Moves { puzzle: stroll(number), flags: [none, none] }
+    journal.keep(look)
+    expect journal.games == games + [look]
+  }
+
+  journal.keep(begun)
+  expect journal.games == games[1..] + [begun]
+}
