@@ -54,14 +54,22 @@ pub fn Journal.keep(edit self, moves: Moves) {
     if game.is_begun() and game.puzzle != moves.puzzle { @games.has(game) }
   }
 
-  // No other game is changed, and one is only dropped to keep the journal to twenty.
-  spec others = (old @games).filter(other => other.puzzle != moves.puzzle)
-  claim @games == others[max(others.size - 19, 0)..] + [@moves_in(moves.puzzle)]
+  // No other game is changed, and it's the oldest that are dropped.
+  spec others = (old @games).filter(other => other.puzzle != moves.puzzle and other.is_begun())
+  claim if @moves_in(moves.puzzle).is_begun() {
+    @games == others[max(others.size - 19, 0)..] + [@moves_in(moves.puzzle)]
+  } else {
+    @games == others[max(others.size - 20, 0)..] + [@moves_in(moves.puzzle)]
+  }
 
   saved = @moves_in(moves.puzzle)
-  @games.retain(other => other.puzzle != moves.puzzle)
-  @games.push(if saved.is_over { saved } else { saved.followed_by(moves) })
-  if @games.size > games_kept { @games.remove_range(0, @games.size - games_kept) }
+  latest = if saved.is_over { saved } else { saved.followed_by(moves) }
+
+  // A game with no moves only marks which puzzle to open, so it takes no other's place.
+  room = if latest.is_begun() { games_kept - 1 } else { games_kept }
+  @games.retain(other => other.puzzle != moves.puzzle and other.is_begun())
+  if @games.size > room { @games.remove_range(0, @games.size - room) }
+  @games.push(latest)
 }
 
 // A count can't be unseen, so both tabs' are kept. Flags can be moved, so the later ones stand.

@@ -21,9 +21,10 @@ test "the journal keeps the twenty latest games, once each" {
 
 test "a finished game isn't saved over, but becomes the latest" {
   ended = Moves { puzzle: stroll(1), stops: [3], is_over: true }
-  var journal = Journal { games: [ended, Moves { puzzle: stroll(2) }] }
+  other = Moves { puzzle: stroll(2), stops: [7] }
+  var journal = Journal { games: [ended, other] }
   journal.keep(Moves { puzzle: stroll(1), stops: [4], is_over: each(false, true) })
-  expect journal.games == [Moves { puzzle: stroll(2) }, ended]
+  expect journal.games == [other, ended]
 }
 
 test "looking at twenty maps doesn't forget a game" {
