@@ -219,3 +219,18 @@ test "two tabs that count at the same moment both end up with both counts" {
     expect texts(tab, ".stops strong, .log td .link") == ["8 stops left", "The foot", "Jay", "Owl"]
   }
 }
+
+fn plant_all(tab: BrowserTab) {
+  for (valley, color) in [("Yarrow", "blue"), ("Vole", "red"), ("Jay", "blue")] {
+    flag(tab, valley, color)
+  }
+}
+
+test "a tab that missed a flag being taken back asks before it reveals" {
+  (tab, other) = (open_tab("/"), open_tab("/", browser: "other"))
+  for it in [tab, other] { plant_all(it) }
+  flag(other, "Jay", "blue")
+  tab.store(:local, "journal", other.stored(:local, "journal"), is_heard: false)
+  tab.click("Reveal the outcrops")
+  expect texts(tab, "#verdict") == [] and tab.is_visible("You still have 1 flag to plant.")
+}
