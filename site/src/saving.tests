@@ -234,3 +234,24 @@ test "a tab that missed a flag being taken back asks before it reveals" {
   tab.click("Reveal the outcrops")
   expect texts(tab, "#verdict") == [] and tab.is_visible("You still have 1 flag to plant.")
 }
+
+test "each button does the same in a tab that missed some moves as in the one that made them" {
+  set_time_limit(120s)
+  tabs = ["frozen", "awake"].map(name => open_tab("/", browser: name))
+  for tab in tabs {
+    tab.set_frame_rate(1)
+    plant_all(tab)
+  }
+
+  (frozen, awake) = (tabs[0], tabs[1])
+  flag(awake, "Vole", "red")
+  awake.click("Ask the guide")
+  count_at(awake, "Owl")
+  pick(awake, "Jay")
+  frozen.store(:local, "journal", awake.stored(:local, "journal"), is_heard: false)
+
+  button = each("Flag blue", "Count stones here", "Ask the guide", "Reveal the outcrops")
+  for tab in tabs { tab.click(button) }
+  expect frozen.screen() == awake.screen()
+  expect frozen.stored(:local, "journal") == awake.stored(:local, "journal")
+}
