@@ -127,9 +127,11 @@ pub fn ask_guide() {
 pub action ask_to_reveal() {
   skip if running
 
+  before_a_move()
   spare = Color.all.sum(color => @trip.flags_left(color))
-  if spare > 0 and not await confirm_early_reveal(spare) { return }
+  if spare > 0 and not @trip.is_over and not await confirm_early_reveal(spare) { return }
 
+  // The tab may have been frozen while it was asking, too.
   before_a_move()
   @trip.finish()
   @briefing = none

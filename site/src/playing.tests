@@ -27,10 +27,14 @@ pub fn flag(tab: BrowserTab, valley: Str, color: Str) {
   tab.click("Flag {color}")
 }
 
-pub fn win(tab: BrowserTab) {
-  flag(tab, "Jay", "blue")
+pub fn plant_all(tab: BrowserTab) {
   flag(tab, "Yarrow", "blue")
   flag(tab, "Vole", "red")
+  flag(tab, "Jay", "blue")
+}
+
+pub fn win(tab: BrowserTab) {
+  plant_all(tab)
   tab.click("Reveal the outcrops")
 }
 

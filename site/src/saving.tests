@@ -1,5 +1,5 @@
 import test_tabs { BrowserTab, open_blank_tab, open_tab, wait }
-import ./playing { count, count_at, flag, pick, set_out, texts, win }
+import ./playing { count, count_at, flag, pick, plant_all, set_out, texts, win }
 
 with test_tabs
 
@@ -111,7 +111,7 @@ test "a tab that missed the end of a game can't reopen it" {
 test "a tab that missed the end of a game can't change its score" {
   tab = left_behind(other => win(other))
   tab.click("Reveal the outcrops")
-  if tab.is_visible("Reveal anyway") { tab.click("Reveal anyway") }
+  expect not tab.is_visible("Reveal anyway")
   tab.reload()
   expect texts(tab, "#verdict") == ["You found every outcrop!"]
 }
@@ -217,12 +217,6 @@ test "two tabs that count at the same moment both end up with both counts" {
   expect other.stored(:local, "journal") == one.stored(:local, "journal")
   for tab in [one, other] {
     expect texts(tab, ".stops strong, .log td .link") == ["8 stops left", "The foot", "Jay", "Owl"]
-  }
-}
-
-fn plant_all(tab: BrowserTab) {
-  for (valley, color) in [("Yarrow", "blue"), ("Vole", "red"), ("Jay", "blue")] {
-    flag(tab, valley, color)
   }
 }
 
