@@ -52,3 +52,13 @@ test "the copied link opens the same puzzle for a friend" {
   count_at(friend, "Owl")
   expect texts(friend, ".log td, .supply") == texts(tab, ".log td, .supply")
 }
+
+test "after Back, the copied link is still to the puzzle on the page" {
+  tab = open_tab("/?glacier=9&level=trek")
+  tab.visit("/?glacier=9&level=trek#ask")
+  set_out(tab, "12", "Stroll")
+  tab.back()
+  tab.click("Copy link")
+  expect texts(tab, ".goal")[0].starts_with("Thirty valleys feed glacier 12.")
+  expect (tab.copied() else "").ends_with("/?glacier=12&level=stroll")
+}
