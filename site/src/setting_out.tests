@@ -62,3 +62,22 @@ test "after Back, the copied link is still to the puzzle on the page" {
   expect texts(tab, ".goal")[0].starts_with("Thirty valleys feed glacier 12.")
   expect (tab.copied() else "").ends_with("/?glacier=12&level=stroll")
 }
+
+test "the address names the puzzle on the page, wherever the history is wound to" {
+  set_time_limit(120s)
+  tab = open_tab("/?glacier=1&level=stroll")
+  for step in [
+    "#ask", "2", "#ask", "3", "back", "back", "forward", "reload", "back", "4", "forward",
+  ] {
+    match step {
+      "#ask" => tab.visit("{tab.address()}#ask")
+      "back" => tab.back()
+      "forward" => tab.forward()
+      "reload" => tab.reload()
+      else => set_out(tab, step, "Stroll")
+    }
+
+    number = texts(tab, ".goal")[0].cut('.').0.replace("Thirty valleys feed glacier ", "")
+    expect tab.address().starts_with("/?glacier={number}&level=stroll")
+  }
+}
