@@ -36,9 +36,9 @@ pub var times_asked = saved_moves().times_asked
 // What she shows is never out of date, and is never about any game but this one.
 tested claim if @briefing is some(shown) { shown == Briefing(@trip, @land) }
 
-// The address names the puzzle, so that it can be shared.
+// The address names the puzzle, even after Back or Forward, so that it can be shared.
 task follow_puzzle {
-  restart on @puzzle
+  restart on @puzzle, router.url
 
   router.replace("?glacier={@puzzle.number}&level={@puzzle.level.name}")
 }
