@@ -46,3 +46,10 @@ test "letters do nothing under a dialog, or once the game is over" {
   tab.press("g")
   expect count(tab, ".fan, .first-step") == 0
 }
+
+test "Enter after asking the guide keeps her stop" {
+  tab = open_tab("/")
+  tab.focus(css("#place-58"))
+  expect after(tab, "g") == "Lark to Yarrow"
+  expect after(tab, "enter") == "Lark to Yarrow"
+}
