@@ -1,4 +1,5 @@
 import test_tabs { BrowserTab, css, open_tab }
+import ./keys
 import ./playing { count, pick, texts, win }
 
 with test_tabs
@@ -52,4 +53,25 @@ test "Enter after asking the guide keeps her stop" {
   tab.focus(css("#place-58"))
   expect after(tab, "g") == "Lark to Yarrow"
   expect after(tab, "enter") == "Lark to Yarrow"
+}
+
+test "on the map, the focus is on the selected place after any key" {
+  set_time_limit(120s)
+  tab = open_tab("/")
+  tab.focus(css("#place-58"))
+  for arrow in ["up", "left", "right", "down"] {
+    for key in keys.commands.flat_map(command => [arrow, command.keys, "enter"]) {
+      tab.press(key)
+      expect tab.is_focused(css(".marker[aria-pressed=true]"))
+    }
+  }
+}
+
+test "a button that selects a place keeps the focus" {
+  tab = open_tab("/")
+  tab.focus(css("#place-58"))
+  for button in ["Ask the guide", "Go to The foot"] {
+    tab.press_in(button, "enter")
+    expect tab.is_focused(button)
+  }
 }
