@@ -23,6 +23,9 @@ pub fn hear_shortcut(key: KeyEvent) {
     :flag_red => game.toggle_flag(:red)
     :ask_guide => game.ask_guide()
   }
+
+  // The guide selects her stop, and on the map the focus keeps up with the selection.
+  if not Window.find(".marker:focus", "id").is_empty() { Window.focus("place-{game.selected}") }
 }
 
 // On a marker, the arrows walk the ice. They're kept from the map's frame, which would pan.
