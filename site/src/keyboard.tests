@@ -75,3 +75,13 @@ test "a button that selects a place keeps the focus" {
     expect tab.is_focused(button)
   }
 }
+
+test "a held key plants its flag once" {
+  tab = open_tab("/")
+  pick(tab, "Jay")
+  tab.key_down("b")
+  for _ in 0..2 {
+    tab.key_repeat("b")
+    expect texts(tab, ".planted.blue") == ["Jay"]
+  }
+}
