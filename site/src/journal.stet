@@ -96,6 +96,12 @@ pub fn Moves.is_behind(self, other: Moves) -> Bool {
 }
 
 pub fn Moves.of(puzzle: Puzzle, trip: Expedition, times_asked: Size) -> Moves {
+  // Every move is written down, but for the count at the foot, which comes with the deal.
+  claim result.stops.size == trip.stops - trip.stops_left()
+  claim every at, reach in result.stops { reach == trip.notebook.samples[at + 1].reach }
+  claim result.flags == trip.flags and result.is_over == trip.is_over
+  claim result.puzzle == puzzle and result.times_asked == times_asked
+
   stops = trip.notebook.samples[1..].map(sample => sample.reach)
   Moves { puzzle, stops, flags: trip.flags, times_asked, is_over: trip.is_over }
 }

@@ -21,6 +21,12 @@ pub fn fallen(supply: Supply, month: Month) -> Size {
 pub fn travelled(supply: Supply, boulder: u16, steps: u16, month: Month) -> Int {
   claim 0 <= result <= Int(steps) * months_a_step
 
+  // It sets off in the month by which the valley has shed the boulders before it, and keeps pace
+  // with the ice until the end.
+  spec due = Int(boulder) * stones_in_a_boulder * months_in_a_century
+  claim result == 0 or (month - result) * supply + supply > due
+  claim result == Int(steps) * months_a_step or (month - result) * supply <= due
+
   fell = Int(boulder) * stones_in_a_boulder * months_in_a_century / supply
   (month - fell).clamp(0, Int(steps) * months_a_step)
 }
@@ -54,6 +60,7 @@ pub proof fn never_slides_back(earlier: Size, later: Size) {
 // An outcrop's boulders are spread evenly among the plain ones, starting with the first.
 pub fn color_of(boulder: u16, outcrop: Outcrop?) -> Color? {
   claim result is none or result == outcrop?.color
+  claim if boulder % 10 == 0 { result == outcrop?.color }
 
   source = try outcrop
   tenths = source.grade.tenths

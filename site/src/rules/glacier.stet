@@ -73,6 +73,9 @@ pub fn Glacier.total(self, reach: Int) -> Int {
 // The reach that this one flows into. The foot has none.
 pub fn Glacier.below(self, reach: Int) -> Int? {
   claim if result is some(next) { reach < next and @has(next) and @feeds(reach, next) }
+  claim if result is none {
+    every next in 0..@reaches.size { not @feeds(reach, next) }
+  }
 
   @reaches.find_where(next => next.junction is some(it) and (it.left == reach or it.right == reach))
 }
