@@ -15,6 +15,13 @@ Each glacier number gives its own map, at three levels. The address names the pu
 
 It's written in Stet, whose pages are experimental. It has only been tried in Chromium.
 
+## Questions for the owner
+
+- **Should the guide weigh both colors together when she picks a stop?** She takes each by itself, so about one stop in sixty tells less than the best. Changing that would change what some links and saved games open.
+- **Should each game be saved under its own key?** They share one, so if one can't be read, all twenty are set aside. Two saves that cross can also lose a flag's move, or the last move of a tab that closes just then. Separate keys would need old saves to be moved over.
+- **Should a broken link say so?** It quietly opens the latest game, or the trek if just its level is wrong.
+- **Should asking the guide again after a reload, or after another tab's flag, count as a second question?** It does, though she says the same.
+
 ## The rules that it keeps
 
 ### Proved
@@ -27,8 +34,8 @@ These hold for every glacier and every way to place outcrops on it, in any call 
 - **The guide considers just the answers that fit.** Each would give every count, none that would is left out, and the true one is always among them. When she has no more stops to suggest, her answer is the true one.
 - **Her last guess could be true, and is her likeliest.** It would give every count, and has no valley in both colors. No other answer that she lists has more ways to grade its outcrops. That she lists each answer and each way only once is only tested.
 - **Counts are true.** Blue and red are the real shares, rounded up to a whole percent, so a trace is never missed or made up. The range of stones for a share is just those that would round to it. A count with none of a color rules out every valley above it, and the counts never rule out the valley that a color really comes from.
-- **The game is fair.** A deal has its level's outcrops and stops, and no flags. The foot is counted for free, and any other place costs one stop, once. No move shifts an outcrop, adds a stop or rubs out a count. You can't count more often than you have stops, or plant more flags of a color than it has outcrops. The score is the number of outcrops with a flag of their own color, and the game gives out the answer only when it's over.
-- **A finished game stays finished.** No move changes it. The journal never saves other moves over it, and it opens finished, for as long as it's among the latest twenty that have a move in them. Nor does a save rub out a count of a game in play. That the page saves each move, and takes up another tab's, is only tested.
+- **The game is fair.** A deal has its level's outcrops and stops, and no flags. The foot is counted for free, and any other place costs one stop, once. No move shifts an outcrop, adds a stop or rubs out a count. You can't count more often than you have stops, or plant more flags of a color than it has outcrops. The score is the number of outcrops with a flag of their own color, and the game's findings are given out only when it's over. That nothing else in expedition.stet gives them away rests on reading it.
+- **A finished game stays finished.** No move changes it. The journal never saves other moves over it, and it opens finished, for as long as it's among the latest twenty that have a move in them. Nor does a save rub out a count of a game in play. That the page saves each move, takes up another tab's, and reopens a game with its counts and flags, is only tested.
 
 ### Checked by the compiler
 
@@ -36,7 +43,7 @@ These hold for every glacier and every way to place outcrops on it, in any call 
 
 ### Checked on every deal
 
-- Following the guide leaves one answer, with two stops to spare. A deal that fails this is thrown back. That some deal always passes is only tested.
+- Following the guide leaves one answer, with two stops to spare. A deal that fails this is thrown back. That some deal always passes isn't proved, though every puzzle has been dealt once. The function that makes the check is only tested.
 
 ### Only tested
 
@@ -46,7 +53,8 @@ These hold for every glacier and every way to place outcrops on it, in any call 
 - The ice on the map joins up as the rules say, and doesn't cross itself. Each lane leads downstream, and drawn boulders are followed from their outcrop until they rest.
 - Each dot in the descent is five stones, in its outcrop's proportion, and none is lost.
 - A tab that missed another's moves takes them up before it makes its own. Browsers don't lock their storage, so two saves within a few milliseconds may cross. A tab that still shows the game then puts back its counts, its questions and its end, but not a flag that it had just moved.
-- All else that the page shows and does: its figures, tray, tags, notebook, keys, saving, links and phone layout.
+- If a save fails, the page says so and the game goes on. Should another tab save before this one can, this one neither saves nor hears it until it's reloaded, which loses its unsaved moves.
+- All else that the page shows and does: its figures, tray, tags, notebook, keys, zoom, saving, links and phone layout.
 
 ## Choices that the brief left open
 
