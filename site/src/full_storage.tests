@@ -1,5 +1,7 @@
-import test_tabs { BrowserTab, open_tab, wait }
-import ./playing { count_at, texts }
+import json
+import test_tabs { BrowserTab, css, open_tab, wait }
+import ./journal { Journal, Moves }
+import ./playing { count_at, flag, pick, set_out, texts }
 
 with test_tabs
 
@@ -38,5 +40,85 @@ test "a count that failed to save comes together with another tab's in the same 
     expect notebook(it) == ["6 stops left", "The foot", "Owl", "Elk", "Jay", "Vole"]
     it.reload()
     expect notebook(it) == ["6 stops left", "The foot", "Owl", "Elk", "Jay", "Vole"]
+  }
+}
+
+type Move = count_owl | count_jay | flag_jay | ask | reveal | go_to_9 | go_to_12
+type Turn = List<Move> where it.size <= 4
+
+// A move that the game doesn't offer is passed over.
+fn play(tab: BrowserTab, moves: [Move]) {
+  for move in moves {
+    pick(tab, if move == :count_owl { "Owl" } else { "Jay" })
+    match move {
+      :count_owl | :count_jay => click_if_shown(tab, "Count stones here")
+      :flag_jay => click_if_shown(tab, "Flag blue")
+      :ask => click_if_shown(tab, "Ask the guide")
+      :reveal => {
+        click_if_shown(tab, "Reveal the outcrops")
+        click_if_shown(tab, "Reveal anyway")
+      }
+      :go_to_9 => set_out(tab, "9", "Stroll")
+      :go_to_12 => set_out(tab, "12", "Stroll")
+    }
+  }
+}
+
+fn click_if_shown(tab: BrowserTab, button: Str) {
+  if tab.is_visible(button) { tab.click(button) }
+}
+
+fn stored_games(tab: BrowserTab) -> List<Moves> {
+  json.decode<Journal>(tab.stored(:local, "journal") else "").games
+}
+
+test "once there's room, a move leaves the same games saved as if there had always been room" (
+  saved: Turn,
+  unsaved: Turn,
+  theirs: Turn,
+  next: Move,
+) {
+  set_time_limit(120s)
+  outcomes = ["roomy", "full"].map(browser => {
+    tab = open_tab("/?glacier=9&level=stroll", browser: browser)
+    tab.set_frame_rate(1)
+    play(tab, saved)
+    tab.set_storage_full(browser == "full")
+    play(tab, unsaved + [:flag_jay])
+    tab.set_storage_full(false)
+
+    other = open_tab("/?glacier=35&level=stroll", browser: browser)
+    count_at(other, "Elk")
+    play(other, theirs.filter(move => move is not (:go_to_9 | :go_to_12)))
+    other.close()
+
+    match next {
+      _ if tab.is_visible(css("#verdict")) => play(tab, [:go_to_12])
+      :count_owl | :count_jay => count_at(tab, "Vole")
+      else => play(tab, [next])
+    }
+
+    games = stored_games(tab)
+    (games.sorted_by(game => game.puzzle.number), games.last(), tab.screen())
+  })
+
+  expect outcomes[1] == outcomes[0]
+}
+
+test "in a game that both tabs played, one's flag and the other's count are both kept" {
+  tab = one_count_unsaved()
+  is_ours = each(true, false)
+  tab.set_storage_full(true)
+  if is_ours { flag(tab, "Yarrow", "blue") }
+  tab.set_storage_full(false)
+
+  other = open_tab("/")
+  if not is_ours { flag(other, "Yarrow", "blue") }
+  count_at(other, "Elk")
+  count_at(tab, "Vole")
+  wait(1s)
+  for it in [tab, other] {
+    expect notebook(it) == ["6 stops left", "The foot", "Owl", "Elk", "Jay", "Vole"]
+    expect texts(it, ".flags .planted") == ["Yarrow"] and not it.is_visible(warning)
   }
 }
