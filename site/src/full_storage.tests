@@ -1,4 +1,5 @@
 import json
+import random { Rng }
 import test_tabs { BrowserTab, css, open_tab, wait }
 import ./journal { Journal, Moves }
 import ./playing { count_at, flag, pick, set_out, texts }
@@ -44,7 +45,10 @@ test "a count that failed to save comes together with another tab's in the same 
 }
 
 type Move = count_owl | count_jay | flag_jay | ask | reveal | go_to_9 | go_to_12
-type Turn = List<Move> where it.size <= 4
+
+fn draw(edit rng: Rng) -> List<Move> {
+  List.filled_by(rng.below(5), _ => Move.all[rng.below(Move.all.size)])
+}
 
 // A move that the game doesn't offer is passed over.
 fn play(tab: BrowserTab, moves: [Move]) {
@@ -72,13 +76,12 @@ fn stored_games(tab: BrowserTab) -> List<Moves> {
   json.decode<Journal>(tab.stored(:local, "journal") else "").games
 }
 
-test "once there's room, a move leaves the same games saved as if there had always been room" (
-  saved: Turn,
-  unsaved: Turn,
-  theirs: Turn,
-  next: Move,
-) {
+test "once there's room, a move leaves the same games saved as if there had always been room" {
   set_time_limit(120s)
+  seed = each(0..14)
+  var rng = random.new(seed)
+  (saved, unsaved, theirs) = (draw(edit rng), draw(edit rng), draw(edit rng))
+  next = Move.all[seed % Move.all.size]
   outcomes = ["roomy", "full"].map(browser => {
     tab = open_tab("/?glacier=9&level=stroll", browser: browser)
     tab.set_frame_rate(1)

@@ -3,20 +3,21 @@ import router
 import storage
 import widgets/dialog
 import ./briefing { Briefing }
-import ./journal { Journal, Moves, Puzzle }
+import ./journal { Moves, Puzzle }
 import ./land/atlas { Atlas, GlacierNumber }
 import ./land/lanes
 import ./playback
 import ./rules/deal { Level }
 import ./rules/stones { Color }
 import ./rules/expedition { Expedition }
+import ./saves
 
 // A newcomer gets a glacier that has plenty of blue at its foot.
 const first_puzzle = Puzzle { number: 9, level: :trek }
 
-live saved = storage.slot("journal", Journal {}, on.outside_change: catch_up())
+live other_tabs = storage.watch(saves.key, on.outside_change: catch_up())
 
-pub var puzzle = linked_puzzle() else (@saved.value.games.last()?.puzzle else first_puzzle)
+pub var puzzle = linked_puzzle() else (saves.latest.games.last()?.puzzle else first_puzzle)
 pub live land = Atlas(@puzzle.number)
 pub live ice_lanes = lanes.lanes(@land)
 
@@ -48,14 +49,13 @@ fn linked_puzzle() -> Puzzle? {
   Puzzle { number, level: Level.from_name(router.query("level") else "") else first_puzzle.level }
 }
 
-fn saved_moves() -> Moves { @saved.value.moves_in(@puzzle) }
+fn saved_moves() -> Moves { saves.latest.moves_in(@puzzle) }
 
 fn saved_trip() -> Expedition { saved_moves().replay(@opening) }
 
-fn save() {
-  moves = Moves.of(@puzzle, @trip, @times_asked)
-  @saved.change(it => it.keep(moves))
-}
+fn moves_made() -> Moves { Moves.of(@puzzle, @trip, @times_asked) }
+
+fn save() { saves.keep(moves_made()) }
 
 fn resume() {
   @trip = saved_trip()
@@ -65,23 +65,24 @@ fn resume() {
 }
 
 // A tab that was frozen may have missed another's moves, and mustn't save over them.
-fn before_a_move() { @saved.read_again() }
+fn before_a_move() { catch_up() }
 
 // Takes up the moves that another tab has made in this game, unless it has ended here.
 fn catch_up() {
-  theirs = @saved.value.games.last_where(it => it.puzzle == @puzzle) else return
-  ours = Moves.of(@puzzle, @trip, @times_asked)
+  saves.read_again()
+  theirs = saves.latest.games.last_where(it => it.puzzle == @puzzle) else return
 
   // Browsers don't lock their storage, so that tab's save may have crossed one of ours.
-  if theirs.is_behind(ours) { save() }
-  if not @trip.is_over and saved_moves() != ours { resume() }
+  if theirs.is_behind(moves_made()) { save() }
+  is_news = Moves.of(@puzzle, saved_trip(), saved_moves().times_asked) != moves_made()
+  if is_news and not @trip.is_over { resume() }
 }
 
 // A number that isn't in the journal, so that its game is a new one.
 pub fn unvisited_number() -> GlacierNumber {
   loop {
     number = 1 + Random.below(atlas.last_number)
-    is_visited = @saved.value.games.any(moves => moves.puzzle.number == number)
+    is_visited = saves.latest.games.any(moves => moves.puzzle.number == number)
     if not is_visited and number != @puzzle.number { return number }
   }
 }
@@ -118,9 +119,9 @@ pub fn ask_guide() {
   if @briefing is none {
     @briefing = Briefing(@trip, @land)
     @times_asked += 1
-    save()
   }
 
+  save()
   if @briefing?.beacon is some(it) { @selected = it.reach }
 }
 

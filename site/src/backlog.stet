@@ -1,0 +1,43 @@
+// The journal as one tab knows it: what the browser holds, and the games that the tab has played
+// since it last managed to save.
+import ./journal { Journal, Moves }
+import ./rules/stones { Color }
+
+// The latest of the unsaved games is last.
+pub type Backlog { stored: Journal, unsaved: List<Moves> }
+
+pub fn Backlog.new(stored: Journal) -> Backlog { Backlog { stored, unsaved: [] } }
+
+// What the browser would hold if every save went through now.
+pub fn Backlog.journal(self) -> Journal {
+  var merged = @stored
+  for moves in @unsaved { merged.keep(moves) }
+  merged
+}
+
+pub fn Backlog.add(edit self, moves: Moves) {
+  @unsaved.retain(other => other.puzzle != moves.puzzle)
+  @unsaved.push(moves)
+}
+
+// Takes in what the browser now holds, which other tabs may have changed.
+pub fn Backlog.hear(edit self, stored: Journal) {
+  for edit ours in @unsaved {
+    theirs = stored.games.last_where(it => it.puzzle == ours.puzzle) else continue
+    if ours.is_over { continue }
+
+    // Our flags will be saved over theirs, which is only right if we've moved one.
+    if planted(ours) == planted(@stored.moves_in(ours.puzzle)) { ours.flags = theirs.flags }
+  }
+
+  @stored = stored
+}
+
+fn planted(moves: Moves) -> List<(Int, Color)> {
+  var found = List<(Int, Color)>()
+  for valley, flag in moves.flags {
+    if flag is some(color) { found.push((valley, color)) }
+  }
+
+  found
+}
