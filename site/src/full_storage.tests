@@ -2,13 +2,11 @@ import json
 import random { Rng }
 import test_tabs { BrowserTab, css, open_tab, wait }
 import ./journal { Journal, Moves }
-import ./playing { count_at, flag, pick, set_out, texts }
+import ./playing { count_at, flag, notebook, pick, set_out, texts }
 
 with test_tabs
 
 const warning = "Your changes couldn't be saved on this device."
-
-fn notebook(tab: BrowserTab) -> List<Text> { texts(tab, ".stops strong, .log td .link") }
 
 // Owl is saved, and Jay isn't. There's room again afterward.
 fn one_count_unsaved() -> BrowserTab {

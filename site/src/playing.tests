@@ -16,6 +16,12 @@ pub fn texts(tab: BrowserTab, selector: Str) -> List<Text> { tab.texts(css(selec
 
 pub fn count(tab: BrowserTab, selector: Str) -> Int { tab.count(css(selector)) }
 
+// The stops that are left, and then the places that have been counted.
+pub fn notebook(tab: BrowserTab) -> List<Text> { texts(tab, ".stops strong, .log td .link") }
+
+// What a screen reader would announce at once.
+pub fn messages(tab: BrowserTab) -> List<Text> { texts(tab, "[role=alert]") }
+
 // Where a marker is drawn, as "x y".
 pub fn spot_of(tab: BrowserTab, place: Str) -> Text {
   transform = tab.attribute(css(".marker[aria-label='{place}']"), "transform") else ""
