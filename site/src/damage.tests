@@ -9,8 +9,8 @@ const owl_on_12 = `{"puzzle": {"number": 12, "level": "stroll"}, "stops": [19]}`
 
 fn journal_of(games: [Str]) -> Text { `{"games": [` + games.join(", ") + "]}" }
 
-fn open_with(journal: Str) -> BrowserTab {
-  tab = open_blank_tab()
+fn open_with(journal: Str, browser: Str = "tab") -> BrowserTab {
+  tab = open_blank_tab(browser: browser)
   tab.store(:local, "journal", journal)
   tab.visit("/")
   tab
@@ -34,4 +34,34 @@ test "the page says when nothing can be made out, but not when nothing is saved"
   tab = open_with(`{{{`)
   expect tab.address() == "/?glacier=9&level=trek" and notebook(tab)[0] == "10 stops left"
   expect messages(tab) == ["Your saved games couldn’t be read."]
+}
+
+// This one is finished, and has every kind of move in it.
+const ended_on_35 = `{"puzzle": {"number": 35, "level": "stroll"}, "stops": [4, 40],`
+  + `"flags": [null, "red"], "times_asked": 2, "is_over": true}`
+
+test "whatever is wrong with some games, and wherever they are, the rest are as if alone" {
+  set_time_limit(120s)
+  (place, damaged): (Int, List<Str>) = each(
+    (0, [`null`, `7`, `"game"`, `[]`, `{}`]),
+    (1, [`{"puzzle": {"number": 100000, "level": "trek"}}`, `{"puzzle": {"number": 5}}`]),
+    (2, [`{"puzzle": {"number": 5, "level": "sprint"}}`]),
+    (3, [`{"puzzle": {"number": 12, "level": "stroll"}, "stops": ["Elk"]}`]),
+    (0, [`{"puzzle": {"number": 9, "level": "trek"}, "flags": ["green"]}`]),
+    (1, [`{"puzzle": {"number": 5, "level": "trek"}, "times_asked": -1}`]),
+    (2, [`{"puzzle": {"number": 5, "level": "trek"}, "times_asked": 1e999}`]),
+    (3, [`{"puzzle": {"number": 5, "level": "trek"}, "is_over": 1, "is_over": 2}`]),
+    (0, [`{"puzzle": {"number": 5x, "level": "trek"}}`]),
+    (1, [`{"puzzle": {"number": 5, "lev`, glacier_0]),
+    (3, [`{"puzzle": {"number": 5, "level": "trek"}, "stops": [3,`]),
+  )
+  good: List<Str> = [ended_on_35, jay_on_9, owl_on_12]
+  alone = open_with(journal_of(good), browser: "other")
+  tab = open_with(journal_of(good[..place] + damaged + good[place..]))
+  games = if damaged.size == 1 { "A saved game" } else { "{damaged.size} saved games" }
+  expect messages(tab) == ["{games} couldn’t be read."] and messages(alone) == []
+
+  for it in [tab, alone] { count_at(it, "Elk") }
+  expect notebook(tab) == notebook(alone)
+  expect tab.stored(:local, "journal") == alone.stored(:local, "journal")
 }
