@@ -54,6 +54,7 @@ These hold for every glacier and every way to place outcrops on it, in any call 
 - Each dot in the descent is five stones, in its outcrop's proportion, and none is lost.
 - A tab that missed another's moves takes them up before it makes its own. Browsers don't lock their storage, so two saves within a few milliseconds may cross. A tab that still shows the game then puts back its counts, its questions and its end, but not a flag that it had just moved.
 - If a save fails, the page says so and the game goes on. The tab still hears other tabs, and once there's room its next move saves every game that it couldn't, beside what they saved. In a game that both played, the counts of both are kept, and this tab's flags stand if it moved one.
+- Only a saved game that can't be read is lost, and the page says how many were. The next save leaves them out, and copies the damaged text to the key `journal.unread`. If the text is no longer JSON, each game that's still whole is picked out of it, and the number lost may be too low.
 - All else that the page shows and does: its figures, tray, tags, notebook, keys, zoom, saving, links and phone layout.
 
 ## Choices that the brief left open
@@ -71,7 +72,7 @@ These hold for every glacier and every way to place outcrops on it, in any call 
 | land/ | Plain functions that grow a glacier's map, its lanes of ice and its mountains. |
 | briefing.stet | The guide's words, fans and beacon, as plain values. |
 | game.stet, playback.stet | The page's state. |
-| journal.stet, backlog.stet, saves.stet | What's saved, what's waiting for room, and the browser's storage. |
+| journal.stet, reading.stet, backlog.stet, saves.stet | What's saved, how it's read, what's waiting for room, and the browser's storage. |
 | map/, panel/ and the rest | The views. |
 
 It uses Stet's look, zoomable, data_table, dialog, toasts, shortcuts and icons. It leaves out tooltips, since hovering over a place already tints the ice above it, and a tip would cover that.

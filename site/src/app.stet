@@ -6,6 +6,7 @@ import ./journal { Moves }
 import ./keys
 import ./map/chart { Chart }
 import ./masthead { Masthead }
+import ./messages { Messages }
 import ./panel/counsel { Counsel }
 import ./panel/kit { Kit }
 import ./panel/log { Log }
@@ -32,6 +33,7 @@ claim never uses Moves.replay except [game.saved_trip]
 view Page() {
   <div class="page" on.keydown={keys.hear_shortcut(event)}>
     <Masthead/>
+    <Messages/>
     <main>
       <Chart key={game.puzzle}/>
       <div class="panel" class.playing={not game.trip.is_over}>

@@ -1,5 +1,5 @@
-import test_tabs { BrowserTab, open_blank_tab, open_tab }
-import ./playing { count_at, messages, notebook }
+import test_tabs { BrowserTab, open_blank_tab, open_tab, wait }
+import ./playing { count_at, messages, notebook, set_out }
 
 with test_tabs
 
@@ -64,4 +64,40 @@ test "whatever is wrong with some games, and wherever they are, the rest are as 
   for it in [tab, alone] { count_at(it, "Elk") }
   expect notebook(tab) == notebook(alone)
   expect tab.stored(:local, "journal") == alone.stored(:local, "journal")
+}
+
+test "the message stays through time and play, until it's dismissed or the puzzle changes" {
+  tab = open_with(journal_of([glacier_0]))
+  wait(10m)
+  count_at(tab, "Elk")
+  set_out(tab, "9", "Trek")
+  expect messages(tab) == ["A saved game couldn’t be read."]
+  if each(true, false) { tab.click("Dismiss") } else { set_out(tab, "9", "Stroll") }
+  expect messages(tab) == []
+}
+
+test "a dismissed message doesn't come back with each move, even if those can't be saved" {
+  tab = open_with(journal_of([jay_on_9, glacier_0]))
+  tab.set_storage_full(true)
+  tab.click("Dismiss")
+  expect tab.is_focused("The foot")
+  count_at(tab, "Elk")
+  expect not tab.is_visible("A saved game couldn’t be read.")
+  tab.reload()
+  expect messages(tab) == ["A saved game couldn’t be read."]
+}
+
+test "damage that's done while the page is open is told of too, and the game goes on" {
+  tab = open_with(journal_of([owl_on_12, jay_on_9]))
+  (journal, words) = each(
+    (journal_of([owl_on_12, glacier_0]), "A saved game couldn’t be read."),
+    (`{{{`, "Your saved games couldn’t be read."),
+  )
+  tab.store(:local, "journal", journal)
+  count_at(tab, "Elk")
+  expect messages(tab) == [words] and tab.stored(:local, "journal.unread") == journal
+  tab.reload()
+  expect messages(tab) == [] and notebook(tab) == ["8 stops left", "The foot", "Jay", "Elk"]
+  tab.visit("/?glacier=12&level=stroll")
+  expect notebook(tab) == ["8 stops left", "The foot", "Owl"]
 }

@@ -88,6 +88,7 @@ pub fn unvisited_number() -> GlacierNumber {
 }
 
 pub fn set_out(next: Puzzle) {
+  if next != @puzzle { saves.dismiss_loss() }
   before_a_move()
   @puzzle = next
   @selected = @land.glacier.foot()

@@ -1,0 +1,23 @@
+// What went wrong as the page opened. It's above the map and not in a toast, so it hides nothing.
+import icons { Icon }
+import ./game
+import ./saves
+
+pub view Messages() {
+  if saves.loss is some(words) { <Message words={words} on.dismiss={saves.dismiss_loss()}/> }
+}
+
+view Message(words: Str, on.dismiss) {
+  // The button is about to go, and the keys only work while the focus is on the page.
+  fn dismiss() {
+    on.dismiss()
+    Window.focus("place-{game.selected}")
+  }
+
+  <div class="message alert warning">
+    <p role="alert">{words}</p>
+    <button class="ghost icon small" aria-label="Dismiss" on.click={dismiss()}>
+      <Icon name={icons.x}/>
+    </button>
+  </div>
+}
