@@ -32,3 +32,40 @@ test "capitals, a missing level and other parts of the address don't break a lin
   tab = open_tab(link)
   expect notebook(tab)[0] == "{stops} stops left" and messages(tab) == []
 }
+
+// Each part of an address comes with what a friend would take it to mean, or "?" if it's broken.
+const glaciers: List<(Text, Text)> = [
+  ("", ""),
+  ("glacier=1", "1"),
+  ("glacier=099999", "99999"),
+  ("glacier=0", "?"),
+  ("glacier=9.", "?"),
+  ("glacier=", "?"),
+  ("glacier=99999999999999999999", "?"),
+]
+
+const levels: List<(Text, Text)> = [
+  ("", ""),
+  ("level=stroll", "stroll"),
+  ("level=sTROLL", "stroll"),
+  ("level=stroll%20", "?"),
+  ("level=", "?"),
+]
+
+test "an address opens the puzzle that it names, or else the page says which it opened" {
+  set_time_limit(120s)
+  (glacier_part, number) = glaciers[each(0..glaciers.size)]
+  tab = after_owl_on_12()
+  for (level_part, level) in levels {
+    tab.visit("/?{level_part}&from=mail&{glacier_part}")
+    (opened, is_broken) = match (number, level) {
+      ("", "") => ("12’s stroll", false)
+      ("" | "?", _) => ("12’s stroll", true)
+      (_, "" | "?") => ("{number}’s trek", level == "?")
+      else => ("{number}’s {level}", false)
+    }
+
+    expect tab.address() == "/?glacier={opened.replace("’s ", "&level=")}"
+    expect messages(tab) == if is_broken { [no_puzzle(opened)] } else { [] }
+  }
+}
