@@ -55,6 +55,7 @@ These hold for every glacier and every way to place outcrops on it, in any call 
 - A tab that missed another's moves takes them up before it makes its own. Browsers don't lock their storage, so two saves within a few milliseconds may cross. A tab that still shows the game then puts back its counts, its questions and its end, but not a flag that it had just moved.
 - If a save fails, the page says so and the game goes on. The tab still hears other tabs, and once there's room its next move saves every game that it couldn't, beside what they saved. In a game that both played, the counts of both are kept, and this tab's flags stand if it moved one.
 - Only a saved game that can't be read is lost, and the page says how many were. The next save leaves them out, and copies the damaged text to the key `journal.unread`. If the text is no longer JSON, each game that's still whole is picked out of it, and the number lost may be too low.
+- A broken link opens its glacier's trek if only its level is wrong, and otherwise the latest game. The page says which puzzle that is. That message and the one about lost games stay until they're dismissed or the puzzle changes, and cover nothing.
 - All else that the page shows and does: its figures, tray, tags, notebook, keys, zoom, saving, links and phone layout.
 
 ## Choices that the brief left open
@@ -71,8 +72,8 @@ These hold for every glacier and every way to place outcrops on it, in any call 
 | rules/ | Stones, loads, one game, the guide and the descent, with the claims. It has no vars or views. explanations.stet and truth.stet are only for proofs. |
 | land/ | Plain functions that grow a glacier's map, its lanes of ice and its mountains. |
 | briefing.stet | The guide's words, fans and beacon, as plain values. |
-| game.stet, playback.stet | The page's state. |
+| game.stet, playback.stet, link.stet | The page's state, and the puzzle that an address names. |
 | journal.stet, reading.stet, backlog.stet, saves.stet | What's saved, how it's read, what's waiting for room, and the browser's storage. |
 | map/, panel/ and the rest | The views. |
 
-It uses Stet's look, zoomable, data_table, dialog, toasts, shortcuts and icons. It leaves out tooltips, since hovering over a place already tints the ice above it, and a tip would cover that.
+It uses Stet's look, zoomable, data_table, dialog, toasts, shortcuts and icons. It leaves out tooltips, since hovering over a place already tints the ice above it, and a tip would cover that. The messages about lost games and broken links aren't toasts, which would cover buttons or the map on a phone, and can't be taken down when the puzzle changes.

@@ -6,6 +6,7 @@ import ./briefing { Briefing }
 import ./journal { Moves, Puzzle }
 import ./land/atlas { Atlas, GlacierNumber }
 import ./land/lanes
+import ./link { Link }
 import ./playback
 import ./rules/deal { Level }
 import ./rules/stones { Color }
@@ -17,7 +18,7 @@ const first_puzzle = Puzzle { number: 9, level: :trek }
 
 live other_tabs = storage.watch(saves.key, on.outside_change: catch_up())
 
-pub var puzzle = linked_puzzle() else (saves.latest.games.last()?.puzzle else first_puzzle)
+pub var puzzle = opening_link().puzzle else (saves.latest.games.last()?.puzzle else first_puzzle)
 pub live land = Atlas(@puzzle.number)
 pub live ice_lanes = lanes.lanes(@land)
 
@@ -37,6 +38,9 @@ pub var times_asked = saved_moves().times_asked
 // What she shows is never out of date, and is never about any game but this one.
 tested claim if @briefing is some(shown) { shown == Briefing(@trip, @land) }
 
+// Whether the page was opened by a broken link, until the player has dismissed that.
+pub var is_link_broken = opening_link().is_broken
+
 // The address names the puzzle, even after Back or Forward, so that it can be shared.
 task follow_puzzle {
   restart on @puzzle, router.url
@@ -44,10 +48,9 @@ task follow_puzzle {
   router.replace("?glacier={@puzzle.number}&level={@puzzle.level.name}")
 }
 
-fn linked_puzzle() -> Puzzle? {
-  number = try GlacierNumber.of(try (try router.query("glacier")).to_int())
-  Puzzle { number, level: Level.from_name(router.query("level") else "") else first_puzzle.level }
-}
+fn opening_link() -> Link { Link(router.query("glacier"), router.query("level")) }
+
+pub fn dismiss_broken_link() { @is_link_broken = false }
 
 fn saved_moves() -> Moves { saves.latest.moves_in(@puzzle) }
 
@@ -88,7 +91,11 @@ pub fn unvisited_number() -> GlacierNumber {
 }
 
 pub fn set_out(next: Puzzle) {
-  if next != @puzzle { saves.dismiss_loss() }
+  if next != @puzzle {
+    saves.dismiss_loss()
+    dismiss_broken_link()
+  }
+
   before_a_move()
   @puzzle = next
   @selected = @land.glacier.foot()

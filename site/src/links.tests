@@ -1,5 +1,5 @@
-import test_tabs { BrowserTab, open_tab }
-import ./playing { count_at, messages, notebook }
+import test_tabs { BrowserTab, css, open_blank_tab, open_tab, wait }
+import ./playing { count_at, messages, notebook, set_out }
 
 with test_tabs
 
@@ -68,4 +68,32 @@ test "an address opens the puzzle that it names, or else the page says which it 
     expect tab.address() == "/?glacier={opened.replace("’s ", "&level=")}"
     expect messages(tab) == if is_broken { [no_puzzle(opened)] } else { [] }
   }
+}
+
+test "the message stays through time and play, until it's dismissed or the puzzle changes" {
+  tab = open_tab("/?glacier")
+  wait(10m)
+  count_at(tab, "Elk")
+  set_out(tab, "9", "Trek")
+  expect messages(tab) == [no_puzzle("9’s trek")]
+  if each(true, false) { tab.click("Dismiss") } else { set_out(tab, "12", "Trek") }
+  expect messages(tab) == []
+}
+
+test "two messages cover nothing, even on a phone, and each is dismissed by itself" {
+  set_time_limit(120s)
+  tab = open_blank_tab()
+  (width, height) = each((320, 568), (375, 740), (1280, 800))
+  tab.resize(width, height)
+  tab.store(:local, "journal", `{{{`)
+  tab.visit("/?glacier=99999&level=survey.")
+  expect messages(tab) == ["Your saved games couldn’t be read.", no_puzzle("99999’s trek")]
+
+  parts = [".masthead", ".message:nth-of-type(1)", ".message:nth-of-type(2)", "main"]
+  boxes = parts.map(part => tab.bounding_box(css(part)))
+  for at in 1..boxes.size { expect boxes[at - 1].y + boxes[at - 1].height <= boxes[at].y }
+  expect not tab.overflows_horizontally(css("html"))
+
+  tab.click(css(".message:nth-of-type(1) button"))
+  expect messages(tab) == [no_puzzle("99999’s trek")]
 }

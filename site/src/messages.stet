@@ -5,6 +5,13 @@ import ./saves
 
 pub view Messages() {
   if saves.loss is some(words) { <Message words={words} on.dismiss={saves.dismiss_loss()}/> }
+  if game.is_link_broken {
+    opened = "glacier {game.puzzle.number}’s {game.puzzle.level.name}"
+    <Message
+      words="That link names no puzzle, so this is {opened}."
+      on.dismiss={game.dismiss_broken_link()}
+    />
+  }
 }
 
 view Message(words: Str, on.dismiss) {
