@@ -1,3 +1,4 @@
+import random
 import test_tabs { BrowserTab, open_tab }
 import ./playing { count_at, flag, set_out, texts }
 
@@ -34,4 +35,37 @@ test "a stop makes the next question count, even after a reload" {
   }
 
   expect verdict(tab) == "You made 1 stop, and asked the guide 2 times. Alone, she’d have made 7."
+}
+
+type Step = count | flag | reload | visit | overwrite
+
+test "in any game, the questions are those that came first or after a stop, whichever tab asks" {
+  set_time_limit(120s)
+  var rng = random.new(each(0..6))
+  tabs = [open_tab("/?glacier=9&level=stroll"), open_tab("/?glacier=9&level=stroll")]
+  var places: List<Text> = ["Owl", "Elk", "Vole", "Fox"]
+  var steps: List<Step> = Step.all.flat_map(step => [step, step]) + [:count, :count]
+  rng.shuffle(edit steps)
+
+  var questions = 0, is_due = true, older = tabs[0].stored(:local, "journal")
+  for step in steps {
+    tab = tabs[rng.below(2)]
+    match step {
+      :count => count_at(tab, places.pop() else panic("there's a place for each count"))
+      :flag => flag(tab, "Jay", "blue")
+      :reload => tab.reload()
+      :visit => for number in ["12", "9"] { set_out(tab, number, "Stroll") }
+      :overwrite => if older is not none { tab.store(:local, "journal", older) }
+    }
+
+    older = tab.stored(:local, "journal")
+    if step == :count { is_due = true }
+    if rng.below(3) == 0 { continue }
+    tabs[rng.below(2)].click("Ask the guide")
+    if is_due { questions += 1 }
+    is_due = false
+  }
+
+  times = if questions == 1 { "once" } else { "{questions} times" }
+  expect verdict(tabs[0]).starts_with("You made 4 stops, and asked the guide {times}.")
 }
