@@ -35,6 +35,7 @@ These hold for every glacier and every way to place outcrops on it, in any call 
 - **Her last guess could be true, and is her likeliest.** It would give every count, and has no valley in both colors. No other answer that she lists has more ways to grade its outcrops. That she lists each answer and each way only once is only tested.
 - **Counts are true.** Blue and red are the real shares, rounded up to a whole percent, so a trace is never missed or made up. The range of stones for a share is just those that would round to it. A count with none of a color rules out every valley above it, and the counts never rule out the valley that a color really comes from.
 - **The game is fair.** A deal has its level's outcrops and stops, and no flags. The foot is counted for free, and any other place costs one stop, once. No move shifts an outcrop, adds a stop or rubs out a count. You can't count more often than you have stops, or plant more flags of a color than it has outcrops. The score is the number of outcrops with a flag of their own color, and the game's findings are given out only when it's over. That nothing else in expedition.stet gives them away rests on reading it.
+- **The same question counts once.** A game's first question to the guide counts, and the next counts just when a stop has been spent since. No save makes the journal forget when she was last asked. That the page carries this through reloads, visits and other tabs is only tested. A game that an earlier version saved keeps its number, and its next question counts.
 - **A finished game stays finished.** No move changes it. The journal never saves other moves over it, and it opens finished, for as long as it's among the latest twenty that have a move in them. Nor does a save rub out a count of a game in play. That the page saves each move, takes up another tab's, and reopens a game with its counts and flags, is only tested.
 
 ### Checked by the compiler

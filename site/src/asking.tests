@@ -1,5 +1,5 @@
 import random
-import test_tabs { BrowserTab, open_tab }
+import test_tabs { BrowserTab, open_blank_tab, open_tab }
 import ./playing { count_at, flag, set_out, texts }
 
 with test_tabs
@@ -68,4 +68,37 @@ test "in any game, the questions are those that came first or after a stop, whic
 
   times = if questions == 1 { "once" } else { "{questions} times" }
   expect verdict(tabs[0]).starts_with("You made 4 stops, and asked the guide {times}.")
+}
+
+test "a game that was saved with only its number of questions goes on from that number" {
+  tab = open_blank_tab()
+  game = `{"puzzle": {"number": 9, "level": "trek"}, "stops": [13], "times_asked": 5}`
+  tab.store(:local, "journal", `{"games": [` + game + "]}")
+  for _ in 0..2 {
+    tab.visit("/")
+    tab.click("Ask the guide")
+  }
+
+  expect verdict(tab).starts_with("You made 1 stop, and asked the guide 6 times.")
+}
+
+test "questions count in the order that they were asked, even if a stop couldn't be saved" {
+  set_time_limit(120s)
+  (unsaved, theirs, times) = each(
+    ("Jay", "ask", "once"),
+    ("Jay", "Elk ask", "once"),
+    ("Jay ask", "ask", "once"),
+    ("Jay ask", "Elk", "2 times"),
+    ("Jay", "ask Elk", "2 times"),
+    ("ask Jay", "ask", "2 times"),
+  )
+  (tab, other) = (open_tab("/"), open_tab("/"))
+  for (player, moves) in [(tab, unsaved), (other, theirs), (tab, "ask")] {
+    tab.set_storage_full(player == tab and moves == unsaved)
+    for move in moves.split(' ') {
+      if move == "ask" { player.click("Ask the guide") } else { count_at(player, move) }
+    }
+  }
+
+  expect verdict(other).contains("asked the guide {times}.")
 }

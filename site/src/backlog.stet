@@ -28,6 +28,14 @@ pub fn Backlog.hear(edit self, stored: Journal) {
 
     // Our flags will be saved over theirs, which is only right if we've moved one.
     if planted(ours) == planted(@stored.moves_in(ours.puzzle)) { ours.flags = theirs.flags }
+
+    // A question that's news to us came after all of our stops, though its tab couldn't see them.
+    has_just_asked = theirs.counts_when_asked > theirs.stops.size
+    if has_just_asked and theirs.times_asked > ours.times_asked {
+      counts = 1 + theirs.followed_by(ours).stops.size
+      ours.times_asked = theirs.times_asked
+      ours.counts_when_asked = max(ours.counts_when_asked, counts)
+    }
   }
 
   @stored = stored

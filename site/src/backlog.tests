@@ -36,6 +36,13 @@ test "an unsaved game keeps its flags when the stored copy is gone" {
   expect known.journal().games == [Moves { ..before, stops: [3] }]
 }
 
+test "hearing another tab's question never makes ours look older, even in an edited journal" {
+  var known = Backlog(Journal {})
+  known.add(Moves { puzzle: stroll(1), counts_when_asked: 2 })
+  known.hear(Journal { games: [Moves { puzzle: stroll(1), times_asked: 1, counts_when_asked: 1 }] })
+  expect known.journal().moves_in(stroll(1)).counts_when_asked == 2
+}
+
 // With three puzzles, two tabs often play the same one.
 type Number = Int where 1 <= it <= 3
 type Save = ours(Number, Moves) | theirs(Number, Moves)

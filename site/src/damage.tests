@@ -101,3 +101,12 @@ test "damage that's done while the page is open is told of too, and the game goe
   tab.visit("/?glacier=12&level=stroll")
   expect notebook(tab) == ["8 stops left", "The foot", "Owl"]
 }
+
+test "asking the guide is a move that ends the message, even if it's no new question" {
+  asked = `{"puzzle": {"number": 9, "level": "trek"}, "times_asked": 1, "counts_when_asked": 1}`
+  tab = open_with(journal_of([glacier_0, asked]))
+  tab.click("Ask the guide")
+  expect messages(tab) == ["A saved game couldn’t be read."]
+  tab.reload()
+  expect messages(tab) == []
+}

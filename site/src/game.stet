@@ -33,7 +33,7 @@ pub var selected = @land.glacier.foot()
 
 // What the guide has said about the notebook as it now stands, if she's been asked.
 pub var briefing: Briefing? = none
-pub var times_asked = saved_moves().times_asked
+pub var questions = saved_moves().questions()
 
 // What she shows is never out of date, and is never about any game but this one.
 tested claim if @briefing is some(shown) { shown == Briefing(@trip, @land) }
@@ -56,13 +56,13 @@ fn saved_moves() -> Moves { saves.latest.moves_in(@puzzle) }
 
 fn saved_trip() -> Expedition { saved_moves().replay(@opening) }
 
-fn moves_made() -> Moves { Moves.of(@puzzle, @trip, @times_asked) }
+fn moves_made() -> Moves { Moves.of(@puzzle, @trip, @questions) }
 
 fn save() { saves.keep(moves_made()) }
 
 fn resume() {
   @trip = saved_trip()
-  @times_asked = saved_moves().times_asked
+  @questions = saved_moves().questions()
   @briefing = none
   playback.skip_to_end()
 }
@@ -77,7 +77,7 @@ fn catch_up() {
 
   // Browsers don't lock their storage, so that tab's save may have crossed one of ours.
   if theirs.is_behind(moves_made()) { save() }
-  is_news = Moves.of(@puzzle, saved_trip(), saved_moves().times_asked) != moves_made()
+  is_news = Moves.of(@puzzle, saved_trip(), saved_moves().questions()) != moves_made()
   if is_news and not @trip.is_over { resume() }
 }
 
@@ -124,11 +124,8 @@ pub fn toggle_flag(color: Color) {
 pub fn ask_guide() {
   before_a_move()
   if @trip.is_over { return }
-  if @briefing is none {
-    @briefing = Briefing(@trip, @land)
-    @times_asked += 1
-  }
-
+  if @briefing is none { @briefing = Briefing(@trip, @land) }
+  @questions = @questions.after_asking(@trip)
   save()
   if @briefing?.beacon is some(it) { @selected = it.reach }
 }

@@ -4,6 +4,7 @@ import json { Json }
 import ./land/atlas { GlacierNumber }
 import ./rules/deal { Level }
 import ./rules/expedition { Expedition }
+import ./rules/questions { Questions }
 import ./rules/stones { Color }
 
 const games_kept = 20
@@ -15,6 +16,7 @@ pub data Moves {
   stops: List<Int> = [],
   flags: List<Color?> = [],
   times_asked: Size = 0,
+  counts_when_asked: Size = 0,
   is_over: Bool = false,
 }
 
@@ -48,6 +50,7 @@ pub fn Journal.keep(edit self, moves: Moves) {
   // However little the tab knew, its save rubs out no count, and no question to the guide.
   claim @moves_in(moves.puzzle).stops.starts_with(earlier.stops)
   claim @moves_in(moves.puzzle).times_asked >= earlier.times_asked
+  claim @moves_in(moves.puzzle).counts_when_asked >= earlier.counts_when_asked
 
   // A game that's been begun is only forgotten in favor of twenty others that have.
   claim @games.count(game => game.is_begun()) >= 20 or every game in old @games {
@@ -73,37 +76,58 @@ pub fn Journal.keep(edit self, moves: Moves) {
 }
 
 // A count can't be unseen, so both tabs' are kept. Flags can be moved, so the later ones stand.
-fn Moves.followed_by(self, later: Moves) -> Moves {
+pub fn Moves.followed_by(self, later: Moves) -> Moves {
   claim result.puzzle == later.puzzle and result.flags == later.flags
   claim result.is_over == later.is_over
   claim result.times_asked == @times_asked or result.times_asked == later.times_asked
+  claim result.counts_when_asked == @counts_when_asked
+    or result.counts_when_asked == later.counts_when_asked
   claim every reach: Int {
     result.stops.has(reach) == (@stops.has(reach) or later.stops.has(reach))
   }
 
   stops = @stops + later.stops.filter(reach => not @stops.has(reach))
-  Moves { ..later, stops, times_asked: max(@times_asked, later.times_asked) }
+  Moves {
+    ..later,
+    stops,
+    times_asked: max(@times_asked, later.times_asked),
+    counts_when_asked: max(@counts_when_asked, later.counts_when_asked),
+  }
 }
 
 fn Moves.is_begun(self) -> Bool {
-  @is_over or @times_asked > 0 or not @stops.is_empty() or @flags.any(flag => flag is not none)
+  has_asked = @times_asked > 0 or @counts_when_asked > 0
+  @is_over or has_asked or not @stops.is_empty() or @flags.any(flag => flag is not none)
 }
 
 // Whether this copy of a game lacks something of another's that can't be taken back.
 pub fn Moves.is_behind(self, other: Moves) -> Bool {
   lacks_a_count = other.stops.any(reach => not @stops.has(reach))
-  not @is_over and (other.is_over or lacks_a_count or @times_asked < other.times_asked)
+  lacks_a_question =
+    @times_asked < other.times_asked or @counts_when_asked < other.counts_when_asked
+  not @is_over and (other.is_over or lacks_a_count or lacks_a_question)
 }
 
-pub fn Moves.of(puzzle: Puzzle, trip: Expedition, times_asked: Size) -> Moves {
+pub fn Moves.questions(self) -> Questions {
+  Questions { times: @times_asked, counts_when_asked: @counts_when_asked }
+}
+
+pub fn Moves.of(puzzle: Puzzle, trip: Expedition, asked: Questions) -> Moves {
   // Every move is written down, but for the count at the foot, which comes with the deal.
   claim result.stops.size == trip.stops - trip.stops_left()
   claim every at, reach in result.stops { reach == trip.notebook.samples[at + 1].reach }
   claim result.flags == trip.flags and result.is_over == trip.is_over
-  claim result.puzzle == puzzle and result.times_asked == times_asked
+  claim result.puzzle == puzzle and result.questions() == asked
 
   stops = trip.notebook.samples[1..].map(sample => sample.reach)
-  Moves { puzzle, stops, flags: trip.flags, times_asked, is_over: trip.is_over }
+  Moves {
+    puzzle,
+    stops,
+    flags: trip.flags,
+    times_asked: asked.times,
+    counts_when_asked: asked.counts_when_asked,
+    is_over: trip.is_over,
+  }
 }
 
 // The moves go through the game's own rules, so a journal that's been edited can't break them.

@@ -5,7 +5,7 @@ fn stroll(number: Int) -> Puzzle { Puzzle { number, level: :stroll } }
 test "any moves replay to a game, which saves and replays as itself" (moves: Moves) {
   opening = Expedition(five_valleys(), three_outcrops(), 3)
   trip = moves.replay(opening)
-  expect Moves.of(moves.puzzle, trip, 0).replay(opening) == trip
+  expect Moves.of(moves.puzzle, trip, Questions {}).replay(opening) == trip
 }
 
 test "the journal keeps the twenty latest games, once each" {
@@ -39,6 +39,7 @@ test "one move of any kind keeps a game in a full journal, until a move is made 
     Moves { puzzle: stroll(99), stops: [3] },
     Moves { puzzle: stroll(99), flags: [none, :red] },
     Moves { puzzle: stroll(99), times_asked: 1 },
+    Moves { puzzle: stroll(99), counts_when_asked: 1 },
     Moves { puzzle: stroll(99), is_over: true },
   )
   games = List.filled_by(20, at => Moves { ..begun, puzzle: stroll(at + 1) })

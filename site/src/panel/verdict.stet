@@ -30,13 +30,13 @@ fn headline(found: Int, wanted: Int) -> Text {
 }
 
 fn effort(stops: Int) -> Text {
-  help = match game.times_asked {
+  help = match game.questions.times {
     0 => "with no help"
     1 => "and asked the guide once"
     times => "and asked the guide {times} times"
   }
 
-  guide = if game.times_asked == 0 { "The guide would" } else { "Alone, she’d" }
+  guide = if game.questions.times == 0 { "The guide would" } else { "Alone, she’d" }
   hers = game.guides_stops else panic("the game is over, and the guide can solve every deal")
   "You made {stops.with_noun("stop", "stops")}, {help}. {guide} have made {hers}."
 }
