@@ -1,6 +1,6 @@
 import random
 import test_tabs { BrowserTab, open_blank_tab, open_tab }
-import ./playing { count_at, flag, set_out, texts }
+import ./playing { count_at, flag, messages, set_out, texts }
 
 with test_tabs
 
@@ -70,13 +70,19 @@ test "in any game, the questions are those that came first or after a stop, whic
   expect verdict(tabs[0]).starts_with("You made 4 stops, and asked the guide {times}.")
 }
 
-test "a game that was saved with only its number of questions goes on from that number" {
+fn open_after_asking(times: Int) -> BrowserTab {
   tab = open_blank_tab()
-  game = `{"puzzle": {"number": 9, "level": "trek"}, "stops": [13], "times_asked": 5}`
+  game = `{"puzzle": {"number": 9, "level": "trek"}, "stops": [13], "times_asked": ` + "{times}}"
   tab.store(:local, "journal", `{"games": [` + game + "]}")
+  tab.visit("/")
+  tab
+}
+
+test "a game that was saved with only its number of questions goes on from that number" {
+  tab = open_after_asking(5)
   for _ in 0..2 {
-    tab.visit("/")
     tab.click("Ask the guide")
+    tab.reload()
   }
 
   expect verdict(tab).starts_with("You made 1 stop, and asked the guide 6 times.")
@@ -101,4 +107,12 @@ test "questions count in the order that they were asked, even if a stop couldn't
   }
 
   expect verdict(other).contains("asked the guide {times}.")
+}
+
+test "the guide answers in a game that has the most questions that can be saved" {
+  tab = open_after_asking(72057594037927936)
+  tab.click("Ask the guide")
+  expect texts(tab, ".saying").size == 1 and messages(tab) == []
+  tab.reload()
+  expect verdict(tab).starts_with("You made 1 stop, and asked the guide 72057594037927936 times.")
 }
