@@ -6,6 +6,9 @@ import ./expedition { Expedition }
 pub data Questions { times: Size = 0, counts_when_asked: Size = 0 }
 
 pub fn Questions.after_asking(self, trip: Expedition) -> Questions {
+  // The numbers come from a saved game, so they could be anything.
+  claim never panics
+
   counts = trip.notebook.samples.size
   if counts <= @counts_when_asked { return self }
   Questions { times: @times + 1, counts_when_asked: counts }
