@@ -11,7 +11,9 @@ pub fn Questions.after_asking(self, trip: Expedition) -> Questions {
 
   counts = trip.notebook.samples.size
   if counts <= @counts_when_asked { return self }
-  Questions { times: @times + 1, counts_when_asked: counts }
+
+  // The tally stops at the most that a journal can hold, and the game can still be read back.
+  Questions { times: Size.of(@times + 1) else @times, counts_when_asked: counts }
 }
 
 // The first question counts, and the next counts just when a stop has been spent in between.
