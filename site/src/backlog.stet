@@ -16,12 +16,22 @@ pub fn Backlog.journal(self) -> Journal {
 }
 
 pub fn Backlog.add(edit self, moves: Moves) {
+  claim @stored == old @stored and @unsaved.last() == moves
+  claim every other in old @unsaved { other.puzzle == moves.puzzle or @unsaved.has(other) }
+
   @unsaved.retain(other => other.puzzle != moves.puzzle)
   @unsaved.push(moves)
 }
 
 // Takes in what the browser now holds, which other tabs may have changed.
 pub fn Backlog.hear(edit self, stored: Journal) {
+  claim @stored == stored and @unsaved.size == old @unsaved.size
+
+  // Whatever they saved, an unsaved game loses no count, question or end.
+  claim every at, earlier in old @unsaved {
+    @unsaved[at].puzzle == earlier.puzzle and not @unsaved[at].is_behind(earlier)
+  }
+
   for edit ours in @unsaved {
     theirs = stored.games.last_where(it => it.puzzle == ours.puzzle) else continue
     if ours.is_over { continue }

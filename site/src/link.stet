@@ -12,8 +12,8 @@ pub fn Link.new(glacier: Text?, level: Text?) -> Link {
   claim if not result.is_broken {
     match result.puzzle {
       none => glacier is none and level is none
-      some(it) => glacier?.to_int() == it.number
-        and (level else "trek").lower_ascii() == it.level.name
+      some(it) =>
+        glacier?.to_int() == it.number and (level else "trek").lower_ascii() == it.level.name
     }
   }
 

@@ -4,7 +4,9 @@ import ./game
 import ./saves
 
 pub view Messages() {
-  if saves.loss is some(words) { <Message words={words} on.dismiss={saves.dismiss_loss()}/> }
+  if saves.loss is some(words) {
+    <Message words={words} on.dismiss={saves.dismiss_loss()}/>
+  }
   if game.is_link_broken {
     opened = "glacier {game.puzzle.number}’s {game.puzzle.level.name}"
     <Message

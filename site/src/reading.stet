@@ -11,6 +11,13 @@ const game_start = `{"puzzle"`
 
 // It's none if nothing at all can be made out.
 pub fn read_journal(text: Str) -> Reading? {
+  // No game that can be read is lost or changed, whatever the others hold.
+  claim if json.try_decode<Entries>(text) is some(listed) {
+    result is some(found) and every entry in listed.games {
+      if json.try_decode<Moves>(entry.json()) is some(game) { found.journal.games.has(game) }
+    }
+  }
+
   entries = json.try_decode<Entries>(text) else return salvage(text)
   read_games(entries.games.map(entry => entry.json()))
 }
@@ -18,11 +25,6 @@ pub fn read_journal(text: Str) -> Reading? {
 fn read_games(entries: [Text]) -> Reading {
   claim result.journal.games == entries.filter_map(entry => json.try_decode<Moves>(entry))
   claim result.journal.games.size + result.games_lost == entries.size
-
-  // No game that can be read is lost or changed, whatever the others hold.
-  claim every entry in entries {
-    if json.try_decode<Moves>(entry) is some(game) { result.journal.games.has(game) }
-  }
 
   games = entries.filter_map(entry => json.try_decode<Moves>(entry))
   Reading { journal: Journal { games }, games_lost: entries.size - games.size }

@@ -19,6 +19,7 @@ pub fn Questions.after_asking(self, trip: Expedition) -> Questions {
 // The first question counts, and the next counts just when a stop has been spent in between.
 pub proof fn counts_the_first_and_after_a_stop(first: Expedition, next: Expedition) {
   require first.stops == next.stops
+
   spec is_new = next.stops_left() < first.stops_left()
   claim Questions {}.after_asking(first).times == 1
   claim Questions {}.after_asking(first).after_asking(next).times == if is_new { 2 } else { 1 }
