@@ -1,4 +1,4 @@
-import test_tabs { BrowserTab, open_blank_tab, open_tab, wait }
+import test_tabs { BrowserTab, css, open_blank_tab, open_tab, wait }
 import ./playing { count_at, messages, notebook, set_out }
 
 with test_tabs
@@ -109,4 +109,14 @@ test "asking the guide is a move that ends the message, even if it's no new ques
   expect messages(tab) == ["A saved game couldn’t be read."]
   tab.reload()
   expect messages(tab) == []
+}
+
+// Only a real browser has room for some things and not for others.
+test "a damaged game that's too big to copy doesn't stop the others being saved" {
+  set_time_limit(120s)
+  tab = open_with(journal_of([jay_on_9, "\"{"x".repeat(3_000_000)}\""]))
+  expect tab.bounding_box(css(".message")).height > 0.0
+  count_at(tab, "Elk")
+  tab.reload()
+  expect messages(tab) == [] and notebook(tab) == ["8 stops left", "The foot", "Jay", "Elk"]
 }
