@@ -55,7 +55,7 @@ These hold for every glacier and every way to place outcrops on it, in any call 
 - Each dot in the descent is five stones, in its outcrop's proportion, and none is lost.
 - A tab that missed another's moves takes them up before it makes its own. Browsers don't lock their storage, so two saves within a few milliseconds may cross. A tab that still shows the game then puts back its counts, its questions and its end, but not a flag that it had just moved.
 - If a save fails, the page says so and the game goes on. The tab still hears other tabs, and once there's room its next move saves every game that it couldn't, beside what they saved. In a game that both played, the counts of both are kept, and this tab's flags stand if it moved one.
-- Only a saved game that can't be read is lost, and the page says how many were. The next save leaves them out, and copies the damaged text to the key `journal.unread`. If the text is no longer JSON, each game that's still whole is picked out of it, and the number lost may be too low.
+- Only a saved game that can't be read is lost, and the page says how many were. The next save leaves them out, and keeps the damaged text under `journal.replaced` if there's room. A text of which nothing can be made out goes under `journal.unread`, and saves fail until there's room for that. If the text is no longer JSON, each game that's still whole is picked out of it, and the number lost may be too low.
 - A broken link opens its glacier's trek if only its level is wrong, and otherwise the latest game. The page says which puzzle that is. That message and the one about lost games stay until they're dismissed or the puzzle changes, and cover nothing.
 - All else that the page shows and does: its figures, tray, tags, notebook, keys, zoom, saving, links and phone layout.
 

@@ -89,13 +89,13 @@ test "a dismissed message doesn't come back with each move, even if those can't 
 
 test "damage that's done while the page is open is told of too, and the game goes on" {
   tab = open_with(journal_of([owl_on_12, jay_on_9]))
-  (journal, words) = each(
-    (journal_of([owl_on_12, glacier_0]), "A saved game couldn’t be read."),
-    (`{{{`, "Your saved games couldn’t be read."),
+  (journal, words, backup) = each(
+    (journal_of([owl_on_12, glacier_0]), "A saved game couldn’t be read.", "replaced"),
+    (`{{{`, "Your saved games couldn’t be read.", "unread"),
   )
   tab.store(:local, "journal", journal)
   count_at(tab, "Elk")
-  expect messages(tab) == [words] and tab.stored(:local, "journal.unread") == journal
+  expect messages(tab) == [words] and tab.stored(:local, "journal.{backup}") == journal
   tab.reload()
   expect messages(tab) == [] and notebook(tab) == ["8 stops left", "The foot", "Jay", "Elk"]
   tab.visit("/?glacier=12&level=stroll")

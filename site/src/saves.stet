@@ -1,4 +1,5 @@
 // Keeps the journal in the browser, and holds on to the moves that there's no room for yet.
+import json
 import storage
 import ./backlog { Backlog }
 import ./journal { Journal, Moves }
@@ -7,7 +8,7 @@ import ./reading { Reading, loss_in, read_journal }
 pub const key = "journal"
 
 // A slot stops reading once a save has failed. So this one only writes, and says when it can't.
-live slot = storage.slot(key, Journal {})
+live slot = storage.slot(key, Journal {}, from_text: text => seen_by_slot(text))
 
 var last_text = Storage.get(:local, key)
 var known = Backlog(reading_of(@last_text)?.journal else Journal {})
@@ -18,6 +19,13 @@ pub var loss = loss_in(reading_of(@last_text))
 
 fn reading_of(text: Text?) -> Reading? {
   read_journal(text else return Reading { journal: Journal {} })
+}
+
+// The slot won't write over a text that it can't read until it has room to copy it, and skips a
+// value that it thinks is there. A partly damaged journal has to be written over all the same.
+fn seen_by_slot(text: Str) -> Journal? {
+  if json.try_decode<Journal>(text) is some(whole) { return whole }
+  if read_journal(text) is none { none } else { Journal {} }
 }
 
 pub fn read_again() {
@@ -37,7 +45,7 @@ pub fn keep(moves: Moves) {
   read_again()
   @known.add(moves)
 
-  // The slot skips a value that it thinks is stored already, so it has to be up to date too.
+  // A slot that had missed another tab's save might take this value to be there already.
   @slot.read_again()
   @slot.set(@latest)
   if not @slot.has_failed { @known = Backlog(@latest) }
