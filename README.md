@@ -15,12 +15,10 @@ Each glacier number gives its own map, at three levels. The address names the pu
 
 It's written in Stet, whose pages are experimental. It has only been tried in Chromium.
 
-## Questions for the owner
+## Limits
 
-- **Should the guide weigh both colors together when she picks a stop?** She takes each by itself, so about one stop in sixty tells less than the best. Changing that would change what some links and saved games open.
-- **Should each game be saved under its own key?** They share one, so if one can't be read, all twenty are set aside. Two saves that cross can also lose a flag's move, or the last move of a tab that closes just then. Separate keys would need old saves to be moved over.
-- **Should a broken link say so?** It quietly opens the latest game, or the trek if just its level is wrong.
-- **Should asking the guide again after a reload, or after another tab's flag, count as a second question?** It does, though she says the same.
+- The guide chooses her stop one color at a time, so about one stop in sixty tells less than the best. Weighing both together would change what links and saved games open.
+- All games are saved under one key, and browsers don't lock it. Two saves that cross may lose a flag's move, or the last move of a tab that closes just then.
 
 ## The rules that it keeps
 
@@ -35,8 +33,10 @@ These hold for every glacier and every way to place outcrops on it, in any call 
 - **Her last guess could be true, and is her likeliest.** It would give every count, and has no valley in both colors. No other answer that she lists has more ways to grade its outcrops. That she lists each answer and each way only once is only tested.
 - **Counts are true.** Blue and red are the real shares, rounded up to a whole percent, so a trace is never missed or made up. The range of stones for a share is just those that would round to it. A count with none of a color rules out every valley above it, and the counts never rule out the valley that a color really comes from.
 - **The game is fair.** A deal has its level's outcrops and stops, and no flags. The foot is counted for free, and any other place costs one stop, once. No move shifts an outcrop, adds a stop or rubs out a count. You can't count more often than you have stops, or plant more flags of a color than it has outcrops. The score is the number of outcrops with a flag of their own color, and the game's findings are given out only when it's over. That nothing else in expedition.stet gives them away rests on reading it.
-- **The same question counts once.** A game's first question to the guide counts, and the next counts just when a stop has been spent since. No save makes the journal forget when she was last asked. That the page carries this through reloads, visits and other tabs is only tested. A game that an earlier version saved keeps its number, and its next question counts.
+- **The same question counts once.** Asking the guide again with no stop spent adds nothing. A game's first question counts, and its second does if a stop came between. A save of a game doesn't forget when she was last asked in it. That each later question counts after a stop, and that the page carries this through reloads, visits and other tabs, is only tested.
 - **A finished game stays finished.** No move changes it. The journal never saves other moves over it, and it opens finished, for as long as it's among the latest twenty that have a move in them. Nor does a save rub out a count of a game in play. That the page saves each move, takes up another tab's, and reopens a game with its counts and flags, is only tested.
+- **A damaged game takes no other with it.** While the journal is a JSON list of games, each one that can be read comes out of it unchanged, whatever the others hold. Picking games out of a text that's no longer JSON, and opening them on the page, is only tested.
+- **A broken link doesn't pass for a good one.** A link that isn't called broken is bare, or stands for just the glacier and level that it gives, in any capitals, with the trek if it gives no level. Each puzzle's own number and level make a good link to it. Taking those from the address, opening the puzzle and showing the message are only tested.
 
 ### Checked by the compiler
 
@@ -53,9 +53,10 @@ These hold for every glacier and every way to place outcrops on it, in any call 
 - What she shows is about the game as it now stands. That's checked after every event in the page's tests.
 - The ice on the map joins up as the rules say, and doesn't cross itself. Each lane leads downstream, and drawn boulders are followed from their outcrop until they rest.
 - Each dot in the descent is five stones, in its outcrop's proportion, and none is lost.
-- A tab that missed another's moves takes them up before it makes its own. Browsers don't lock their storage, so two saves within a few milliseconds may cross. A tab that still shows the game then puts back its counts, its questions and its end, but not a flag that it had just moved.
+- A tab that missed another's moves takes them up before it makes its own. Two saves within a few milliseconds may cross. A tab that still shows the game then puts back its counts, its questions and its end, but not a flag that it had just moved.
 - If a save fails, the page says so and the game goes on. The tab still hears other tabs, and once there's room its next move saves every game that it couldn't, beside what they saved. In a game that both played, the counts of both are kept, and this tab's flags stand if it moved one.
 - Only a saved game that can't be read is lost, and the page says how many were. The next save leaves them out, and keeps the damaged text under `journal.replaced` if there's room. A text of which nothing can be made out goes under `journal.unread`, and saves fail until there's room for that. If the text is no longer JSON, each game that's still whole is picked out of it, and the number lost may be too low.
+- A game that an earlier version saved keeps its number of questions, and its next one counts. The number stops at 2^56, the most that can be saved.
 - A broken link opens its glacier's trek if only its level is wrong, and otherwise the latest game. The page says which puzzle that is. That message and the one about lost games stay until they're dismissed or the puzzle changes, and cover nothing.
 - All else that the page shows and does: its figures, tray, tags, notebook, keys, zoom, saving, links and phone layout.
 
@@ -70,7 +71,7 @@ These hold for every glacier and every way to place outcrops on it, in any call 
 
 | In site/src | |
 |-|-|
-| rules/ | Stones, loads, one game, the guide and the descent, with the claims. It has no vars or views. explanations.stet and truth.stet are only for proofs. |
+| rules/ | Stones, loads, one game, the guide, the count of questions and the descent, with the claims. It has no vars or views. explanations.stet and truth.stet are only for proofs. |
 | land/ | Plain functions that grow a glacier's map, its lanes of ice and its mountains. |
 | briefing.stet | The guide's words, fans and beacon, as plain values. |
 | game.stet, playback.stet, link.stet | The page's state, and the puzzle that an address names. |
