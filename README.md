@@ -15,6 +15,14 @@ Each glacier number gives its own map, at three levels. The address names the pu
 
 It's written in Stet, whose pages are experimental. It has only been tried in Chromium.
 
+## Sums, crosses and flags
+
+None of these costs a stop or counts as a question. Ranges and crosses go at the reveal, as the arcs do.
+
+- **Ranges.** A junction or the foot shows the fewest and most stones of each color that could pass it. That takes each color by itself, and uses just three facts: each count's range, that loads add up, and that a valley sheds from none to 80% of its stones in a color. A valley lists which of none and its three yields are in its range, and loses its arc just when only none is left.
+- **Crosses.** "Cross off" acts on the valleys at or above a place that have that color's arc and no flag of that color. If they're all crossed, it rubs their crosses out. A cross goes for good when its arc does, or when a flag of its color is planted there. Crosses are guesses, and change nothing else. They're saved and shared between tabs as flags are, and are fixed once the game is over.
+- **Checking flags.** While all of a color's flags are planted, a line says whether some sizes of outcrop there would give every count. If not, it names the first count that none would give together with those before it. The verdict has a line for each such color that has a miss.
+
 ## Limits
 
 - The guide chooses her stop one color at a time, so about one stop in sixty tells less than the best. Weighing both together would change what links and saved games open.
