@@ -64,9 +64,11 @@ test "a count with none of a color clears the valleys above it of that color" {
   tab = open_tab("/")
   count_at(tab, "Ibex to Kite")
   expect texts(tab, ".reading dd") == ["8%", "14–15 stones", "0%", "none upstream", "92%"]
-  expect (count(tab, ".arc.blue"), count(tab, ".arc.red")) == (30, 27)
+
+  // Cairn, Dove and Kite would shed at least 18, which is too many for red, and for blue here.
+  expect (count(tab, ".arc.blue"), count(tab, ".arc.red")) == (29, 25)
   count_at(tab, "Birch to Crow")
-  expect texts(tab, ".cleared .name") == ["Birch", "Cairn", "Crow"]
+  expect texts(tab, ".cleared .name") == ["Birch", "Cairn", "Crow", "Kite"]
 }
 
 test "the stops run out" {

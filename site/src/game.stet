@@ -11,6 +11,7 @@ import ./playback
 import ./rules/deal { Level }
 import ./rules/stones { Color }
 import ./rules/expedition { Expedition }
+import ./rules/sums { Sums }
 import ./saves
 
 // A newcomer gets a glacier that has plenty of blue at its foot.
@@ -25,6 +26,7 @@ pub live ice_lanes = lanes.lanes(@land)
 // The game as it was dealt, and as it stands now.
 live opening = deal.deal(@land.glacier, @puzzle.level, @puzzle.number)
 pub var trip = saved_trip()
+pub live sums = Sums(@trip.notebook)
 pub live findings = @trip.findings()
 pub live guides_stops = deal.guided_stops_once_over(@opening, @trip)
 

@@ -34,7 +34,7 @@ pub view Help(on.close) {
         "them, a fair one 50% and a rich one 80%. No valley has two."
       </li>
       <li>"Blue and red shares are rounded up, so 0% means that there’s none upstream."</li>
-      <li>"A valley loses its blue or red arc when a count below it finds none of that color."</li>
+      <li>"A valley loses its blue or red arc when your counts leave no room for an outcrop there."</li>
     </ul>
     <h3>"Keys"</h3>
     <p>"Tab to the selected circle, and the arrows walk up and down the ice."</p>

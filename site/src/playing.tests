@@ -19,6 +19,17 @@ pub fn count(tab: BrowserTab, selector: Str) -> Int { tab.count(css(selector)) }
 // The stops that are left, and then the places that have been counted.
 pub fn notebook(tab: BrowserTab) -> List<Text> { texts(tab, ".stops strong, .log td .link") }
 
+// What the sums leave of blue and of red.
+pub fn ranges_at(tab: BrowserTab, place: Str) -> List<Text> {
+  pick(tab, place)
+  texts(tab, ".ranges dd")
+}
+
+// The valleys whose markers have some part, from left to right.
+pub fn valleys_with(tab: BrowserTab, part: Str) -> List<Text> {
+  texts(tab, ".head:has({part}) .name")
+}
+
 // What a screen reader would announce at once.
 pub fn messages(tab: BrowserTab) -> List<Text> { texts(tab, "[role=alert]") }
 

@@ -58,7 +58,7 @@ view ValleyHead(valley: Int) {
 }
 
 fn may_hide(valley: Int, color: Color) -> Bool {
-  not game.trip.is_over and not game.trip.notebook.rules_out(valley, color)
+  not game.trip.is_over and game.sums.has_arc(valley, color)
 }
 
 // A richer outcrop is drawn larger.

@@ -4,6 +4,7 @@ import ../game
 import ../rules/glacier { Glacier }
 import ../rules/stones { Color, Grade, Shares }
 import ./flags { FlagButtons }
+import ./ranges { Ranges }
 import ./tray { Tray }
 import ./true_load { TrueLoad }
 import ./words
@@ -30,6 +31,7 @@ pub view Place() {
           <CountButton/>
         }
       </div>
+      <Ranges reach={@reach}/>
       if @ice.is_valley(@reach) { <FlagButtons valley={@reach}/> }
     }
   </section>
