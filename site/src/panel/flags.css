@@ -5,6 +5,8 @@ li { margin: 0; border: 1.5px dashed var(--stone-text); border-radius: 8px; font
 .planted { border: 1.5px solid var(--stone); background: var(--stone) }
 .planted button { width: 100%; color: white; font-weight: 600 }
 
+.fit { display: flex; align-items: center; gap: 0.3rem; margin: 0.25rem 0 0; color: var(--stone-text); font-size: 0.875rem; font-weight: 600 }
+
 .flag-buttons { display: grid; grid-template-columns: 1fr 1fr; gap: 0.5rem }
 .flag-buttons button { color: var(--stone-text) }
 .flag-buttons [aria-pressed="true"] { background: var(--stone); color: white }

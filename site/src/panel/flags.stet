@@ -2,6 +2,7 @@
 import icons { Icon }
 import ../game
 import ../rules/stones { Color }
+import ./words
 
 // A chip for each flag, which says where it stands.
 pub view FlagList() {
@@ -26,6 +27,20 @@ pub view FlagList() {
       }
     }
   </ul>
+}
+
+// Each status is there while it's empty too, so that a screen reader announces its first line.
+pub view FitLines() {
+  for color in Color.all {
+    <div role="status">
+      if game.fit(color) is some(fit) {
+        <p class="fit {color.name}">
+          <Icon name={if fit == :fits { icons.check } else { icons.triangle_alert }}/>
+          {words.fit_line(color, fit, game.land)}
+        </p>
+      }
+    </div>
+  }
 }
 
 pub view FlagButtons(valley: Int) {

@@ -2,7 +2,7 @@
 import icons { Icon }
 import ../game
 import ../rules/stones { Color }
-import ./flags { FlagList }
+import ./flags { FitLines, FlagList }
 
 pub view Kit() {
   live is_ready = Color.all.all(color => game.trip.flags_left(color) == 0)
@@ -14,7 +14,7 @@ pub view Kit() {
         for stop in 0..game.trip.stops { <i class.spent={stop >= game.trip.stops_left()}></i> }
       </span>
     </div>
-    <FlagList/>
+    <div><FlagList/><FitLines/></div>
     <button class="reveal" class.ready={@is_ready} on.click={game.ask_to_reveal()}>
       <Icon name={icons.mountain_snow}/>
       "Reveal the outcrops"

@@ -3,3 +3,4 @@ h2 { outline: none }
 .sources { display: grid; gap: 0.3rem; margin: 0; padding: 0; list-style: none }
 li { display: grid; grid-template-columns: 4rem 1fr auto; align-items: center; margin: 0 }
 .link { justify-self: start; color: var(--stone-text); font-weight: 700 }
+.fit { margin: 0; color: var(--stone-text); font-size: 0.875rem; font-weight: 600 }

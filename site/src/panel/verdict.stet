@@ -2,7 +2,8 @@
 import icons { Icon }
 import ../game
 import ../rules/expedition { Findings }
-import ../rules/stones { Outcrop }
+import ../rules/stones { Color, Outcrop }
+import ./words
 
 pub view Verdict(findings: Findings) {
   live wanted = game.trip.notebook.wanted.total()
@@ -18,6 +19,9 @@ pub view Verdict(findings: Findings) {
         if outcrop is some(it) { <Source valley={valley} outcrop={it}/> }
       }
     </ul>
+    for color in Color.all {
+      if why_missed(findings, color) is some(line) { <p class="fit {color.name}">{line}</p> }
+    }
     <button class="primary" on.click={game.go_to_next()}>
       "Next glacier"<Icon name={icons.arrow_right}/>
     </button>
@@ -39,6 +43,18 @@ fn effort(stops: Int) -> Text {
   guide = if game.questions.times == 0 { "The guide would" } else { "Alone, she’d" }
   hers = game.guides_stops else panic("the game is over, and the guide can solve every deal")
   "You made {stops.with_noun("stop", "stops")}, {help}. {guide} have made {hers}."
+}
+
+// It's none unless all of a color's flags were planted, and one of them missed.
+fn why_missed(findings: Findings, color: Color) -> Text? {
+  fit = try game.fit(color)
+  for valley, flag in game.trip.flags {
+    if flag != color or findings.bedrock[valley]?.color == color { continue }
+    if fit == :fits { return "{color.title} fitted every count, but so did the truth." }
+    return words.fit_line(color, fit, game.land)
+  }
+
+  none
 }
 
 view Source(valley: Int, outcrop: Outcrop) {

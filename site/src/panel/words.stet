@@ -1,5 +1,7 @@
 // Wording that several parts of the panel share.
-import ../rules/stones
+import ../land/atlas { Atlas }
+import ../rules/checking { Fit }
+import ../rules/stones { Color }
 
 // The number of stones that a share stands for, such as "15" or "54–71".
 pub fn stone_range(share: Int, total: Int) -> Text {
@@ -13,6 +15,14 @@ pub fn span(least: Int, most: Int) -> Text {
 
 pub fn either(amounts: [Int]) -> Text {
   listed(amounts.map(amount => if amount == 0 { "none" } else { "{amount}" }), last: "or")
+}
+
+pub fn fit_line(color: Color, fit: Fit, land: Atlas) -> Text {
+  match fit {
+    :fits => "{color.title} fits every count."
+    :fails_at(reach) if reach == land.glacier.foot() => "{color.title} fails at the foot."
+    :fails_at(reach) => "{color.title} fails at {land.name(reach)}."
+  }
 }
 
 // A chance that isn't quite 0 or 1 is never rounded to either.

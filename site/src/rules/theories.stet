@@ -196,7 +196,7 @@ spec fn fits(clues: [Clue], valleys: [Int], amounts: [Int]) -> Bool {
 }
 
 // What these valleys would shed, for each way to give their outcrops a grade.
-fn possible_yields(valleys: [Int], supplies: [Supply]) -> List<List<Int>> {
+pub fn possible_yields(valleys: [Int], supplies: [Supply]) -> List<List<Int>> {
   claim every amounts in result { could_shed(supplies, valleys, amounts) }
   claim every amounts: List<Int> {
     if could_shed(supplies, valleys, amounts) { result.has(amounts) }
