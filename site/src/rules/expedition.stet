@@ -1,12 +1,16 @@
-// One game: the counts that have been made, the flags that are out, and the hidden answer.
+// One game: the counts that have been made, the flags and crosses, and the hidden answer.
 import ./bedrock { Bedrock, carry }
 import ./explanations
 import ./glacier { Glacier }
 import ./guide { Advice }
 import ./notebook { Notebook, Sample, Wanted }
 import ./stones { Color, Load }
+import ./sums { Sums }
 import ./theories { Layout }
 import ./truth
+
+// A valley, and the color that the player guesses isn't there.
+pub type Cross = (Int, Color)
 
 // `bedrock` and `loads` are private, so the rest of the page can only learn of them by a count, or
 // from `findings`.
@@ -16,6 +20,7 @@ pub type Expedition {
   pub readonly notebook: Notebook,
   pub readonly stops: Size,
   pub readonly flags: List<Color?>,
+  pub readonly crosses: List<Cross>,
   pub readonly is_over: Bool,
 }
   claim bedrock.are_balanced(@notebook.glacier, @bedrock, @loads)
@@ -86,6 +91,7 @@ pub fn Expedition.new(glacier: Glacier, bedrock: Bedrock, stops: Size) -> Expedi
     notebook,
     stops,
     flags: List.filled(bedrock.size, none),
+    crosses: [],
     is_over: false,
   }
 }
@@ -123,9 +129,17 @@ pub fn Expedition.count(edit self, reach: Int) {
     @notebook.samples == samples and @notebook.glacier == old @notebook.glacier
   }
 
-  claim identical(self, Expedition { ..old self, notebook: @notebook })
+  claim identical(self, Expedition { ..old self, notebook: @notebook, crosses: @crosses })
 
-  if @can_count(reach) { @notebook.samples.push(sample(@loads, reach)) }
+  // A cross goes just when its arc does.
+  claim every it: Cross {
+    @crosses.has(it) == ((old @crosses).has(it) and Sums(@notebook).has_arc(it.0, it.1))
+  }
+
+  if not @can_count(reach) { return }
+  @notebook.samples.push(sample(@loads, reach))
+  narrowed = Sums(@notebook)
+  @crosses.retain(((valley, color)) => narrowed.has_arc(valley, color))
 }
 
 // Whether this flag can be planted in a valley, or taken back from it.
@@ -141,7 +155,7 @@ pub fn Expedition.can_toggle_flag(self, valley: Int, color: Color) -> Bool {
 
 pub fn Expedition.toggle_flag(edit self, valley: Int, color: Color) {
   claim if not old @can_toggle_flag(valley, color) { identical(self, old self) }
-  claim identical(self, Expedition { ..old self, flags: @flags })
+  claim identical(self, Expedition { ..old self, flags: @flags, crosses: @crosses })
 
   // The flag is planted, or taken back if it was there, and no other flag moves.
   claim if old @can_toggle_flag(valley, color) {
@@ -150,8 +164,59 @@ pub fn Expedition.toggle_flag(edit self, valley: Int, color: Color) {
 
   claim every other, flag in old @flags { other == valley or @flags[other] == flag }
 
+  // It rubs out its own valley's cross of that color, and makes none.
+  claim if old @can_toggle_flag(valley, color) {
+    every it: Cross {
+      @crosses.has(it) == ((old @crosses).has(it) and it != (valley, color))
+    }
+  }
+
   if not @can_toggle_flag(valley, color) { return }
   @flags[valley] = if @flags[valley] == color { none } else { color }
+  @crosses.retain(cross => cross != (valley, color))
+}
+
+fn can_cross(arcs: Sums, flags: [Color?], cross: Cross) -> Bool {
+  (valley, color) = cross
+  0 <= valley < flags.size and flags[valley] != color and arcs.has_arc(valley, color)
+}
+
+// The crosses that "Cross off" at this place would make, or rub out.
+pub fn Expedition.crossable(self, reach: Int, color: Color) -> List<Cross> {
+  require @notebook.glacier.has(reach)
+
+  if @is_over { return [] }
+  (arcs, drained) = (Sums(@notebook), @notebook.glacier.reaches[reach])
+  var found = List<Cross>()
+  for valley in drained.first..drained.end {
+    if can_cross(arcs, @flags, (valley, color)) { found.push((valley, color)) }
+  }
+
+  found
+}
+
+pub fn Expedition.has_crosses(self, wanted: [Cross]) -> Bool {
+  wanted.all(cross => @crosses.has(cross))
+}
+
+pub fn Expedition.toggle_crosses(edit self, reach: Int, color: Color) {
+  require @notebook.glacier.has(reach)
+
+  chosen = @crossable(reach, color)
+  if @has_crosses(chosen) {
+    @crosses.retain(cross => not chosen.has(cross))
+  } else {
+    @add_crosses(chosen)
+  }
+}
+
+// Makes those of these crosses that the rules allow.
+pub fn Expedition.add_crosses(edit self, wanted: [Cross]) {
+  if @is_over { return }
+  arcs = Sums(@notebook)
+  for cross in wanted {
+    if can_cross(arcs, @flags, cross) and not @crosses.has(cross) { @crosses.push(cross) }
+  }
 }
 
 pub fn Expedition.advice(self) -> Advice { guide.advise(@notebook) }

@@ -50,12 +50,54 @@ test "only a flag of the right color finds an outcrop" {
   expect trip.findings()?.found == 1
 }
 
+fn crossed(trip: Expedition, color: Color) -> List<Int> {
+  trip.crosses.filter(cross => cross.1 == color).map(cross => cross.0).sorted()
+}
+
+test "crossing off acts on the open arcs above a place, and rubs out only if all are crossed" {
+  var trip = begin()
+  trip.count(7)
+  trip.toggle_flag(3, :blue)
+  trip.toggle_flag(4, :red)
+
+  // Valley 2 has no blue arc, and the red flag is no bar to a blue cross.
+  trip.toggle_crosses(7, :blue)
+  expect trip.crosses == [(4, :blue)]
+  trip.toggle_crosses(8, :blue)
+  expect crossed(trip, :blue) == [0, 1, 4]
+  trip.toggle_crosses(5, :blue)
+  expect trip.crosses == [(4, :blue)] and trip.stops_left() == 1
+  expect trip.crossable(2, :blue) == [] and trip.crossable(3, :blue) == []
+}
+
+test "a cross goes with its arc or under a flag of its color, and doesn't come back" {
+  var trip = begin()
+  for color in Color.all { trip.toggle_crosses(8, color) }
+  trip.count(7)
+  expect (crossed(trip, :blue), crossed(trip, :red)) == ([0, 1, 3, 4], [2, 3, 4])
+  for _ in 0..2 {
+    trip.toggle_flag(4, :blue)
+    expect (crossed(trip, :blue), crossed(trip, :red)) == ([0, 1, 3], [2, 3, 4])
+  }
+}
+
+test "a flag that can't be planted rubs out no cross" {
+  var trip = begin()
+  trip.toggle_flag(0, :red)
+  trip.toggle_crosses(2, :red)
+  trip.toggle_flag(2, :red)
+  expect trip.crosses == [(2, :red)]
+}
+
 test "nothing changes once the answer is out" {
   var trip = begin()
+  trip.toggle_crosses(0, :blue)
   trip.finish()
   ended = trip
   trip.toggle_flag(0, :blue)
   trip.count(0)
+  for valley in [0, 1] { trip.toggle_crosses(valley, :blue) }
+  trip.add_crosses([(1, :blue)])
   trip.finish()
   expect trip == ended and trip.is_over
 }
