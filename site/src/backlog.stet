@@ -1,6 +1,7 @@
 // The journal as one tab knows it: what the browser holds, and the games that the tab has played
 // since it last managed to save.
 import ./journal { Journal, Moves }
+import ./rules/expedition { Cross }
 import ./rules/stones { Color }
 
 // The latest of the unsaved games is last.
@@ -37,7 +38,13 @@ pub fn Backlog.hear(edit self, stored: Journal) {
     if ours.is_over { continue }
 
     // Our flags will be saved over theirs, which is only right if we've moved one.
-    if planted(ours) == planted(@stored.moves_in(ours.puzzle)) { ours.flags = theirs.flags }
+    before = @stored.moves_in(ours.puzzle)
+    if planted(ours) == planted(before) { ours.flags = theirs.flags }
+
+    // Either tab's flag rubs out the other's cross, which mustn't come back with the flag.
+    flags = planted(ours)
+    crosses = merged_crosses(before.crosses, ours.crosses, theirs.crosses)
+    ours.crosses = crosses.filter(cross => not flags.has(cross))
 
     // A question that's news to us came after all of our stops, though its tab couldn't see them.
     has_just_asked = theirs.counts_when_asked > theirs.stops.size
@@ -49,6 +56,12 @@ pub fn Backlog.hear(edit self, stored: Journal) {
   }
 
   @stored = stored
+}
+
+// Each cross is as the tab that changed it left it.
+fn merged_crosses(before: [Cross], ours: [Cross], theirs: [Cross]) -> List<Cross> {
+  kept = ours.filter(cross => theirs.has(cross) or not before.has(cross))
+  kept + theirs.filter(cross => not ours.has(cross) and not before.has(cross))
 }
 
 fn planted(moves: Moves) -> List<(Int, Color)> {

@@ -28,6 +28,27 @@ test "another tab's flags stand, unless this one has moved a flag or ended the g
   }
 }
 
+test "each cross is as the tab that changed it left it" {
+  before = Moves { puzzle: stroll(1), crosses: [(0, :red), (1, :red), (2, :red)] }
+  theirs = Moves { ..before, crosses: [(0, :red), (1, :red), (3, :red), (5, :red)] }
+  var known = Backlog(Journal { games: [before] })
+  known.add(Moves { ..before, crosses: [(0, :red), (2, :red), (3, :blue), (5, :red)] })
+  for _ in 0..2 {
+    known.hear(Journal { games: [theirs] })
+    expect known.journal().games[0].crosses == [(0, :red), (3, :blue), (5, :red), (3, :red)]
+  }
+}
+
+test "another tab's flag rubs out an unsaved cross for good, and leaves the rest" {
+  ours = Moves { puzzle: stroll(1), crosses: [(0, :red), (0, :blue), (1, :red)] }
+  var known = Backlog(Journal {})
+  known.add(ours)
+  for flag in [some(Color.red), none] {
+    known.hear(Journal { games: [Moves { puzzle: stroll(1), flags: [flag] }] })
+    expect known.journal().games == [Moves { ..ours, flags: [flag], crosses: ours.crosses[1..] }]
+  }
+}
+
 test "an unsaved game keeps its flags when the stored copy is gone" {
   before = Moves { puzzle: stroll(1), flags: [:red] }
   var known = Backlog(Journal { games: [before] })

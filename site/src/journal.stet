@@ -3,7 +3,7 @@
 import json { Json }
 import ./land/atlas { GlacierNumber }
 import ./rules/deal { Level }
-import ./rules/expedition { Expedition }
+import ./rules/expedition { Cross, Expedition }
 import ./rules/questions { Questions }
 import ./rules/stones { Color }
 
@@ -11,10 +11,12 @@ const games_kept = 20
 
 pub data Puzzle { number: GlacierNumber, level: Level }
 
+// reading.stet finds a game's end by its braces, so no field but `puzzle` may hold a record.
 pub data Moves {
   puzzle: Puzzle,
   stops: List<Int> = [],
   flags: List<Color?> = [],
+  crosses: List<Cross> = [],
   times_asked: Size = 0,
   counts_when_asked: Size = 0,
   is_over: Bool = false,
@@ -75,10 +77,11 @@ pub fn Journal.keep(edit self, moves: Moves) {
   @games.push(latest)
 }
 
-// A count can't be unseen, so both tabs' are kept. Flags can be moved, so the later ones stand.
+// A count can't be unseen, so both tabs' are kept. Flags and crosses can be taken back, so the
+// later ones stand.
 pub fn Moves.followed_by(self, later: Moves) -> Moves {
   claim result.puzzle == later.puzzle and result.flags == later.flags
-  claim result.is_over == later.is_over
+  claim result.crosses == later.crosses and result.is_over == later.is_over
   claim result.times_asked == @times_asked or result.times_asked == later.times_asked
   claim result.counts_when_asked == @counts_when_asked
     or result.counts_when_asked == later.counts_when_asked
@@ -97,7 +100,8 @@ pub fn Moves.followed_by(self, later: Moves) -> Moves {
 
 fn Moves.is_begun(self) -> Bool {
   has_asked = @times_asked > 0 or @counts_when_asked > 0
-  @is_over or has_asked or not @stops.is_empty() or @flags.any(flag => flag is not none)
+  has_marked = @flags.any(flag => flag is not none) or not @crosses.is_empty()
+  @is_over or has_asked or has_marked or not @stops.is_empty()
 }
 
 // Whether this copy of a game lacks something of another's that can't be taken back.
@@ -116,7 +120,9 @@ pub fn Moves.of(puzzle: Puzzle, trip: Expedition, asked: Questions) -> Moves {
   // Every move is written down, but for the count at the foot, which comes with the deal.
   claim result.stops.size == trip.stops - trip.stops_left()
   claim every at, reach in result.stops { reach == trip.notebook.samples[at + 1].reach }
-  claim result.flags == trip.flags and result.is_over == trip.is_over
+  claim result.flags == trip.flags
+    and result.crosses == trip.crosses
+    and result.is_over == trip.is_over
   claim result.puzzle == puzzle and result.questions() == asked
 
   stops = trip.notebook.samples[1..].map(sample => sample.reach)
@@ -124,6 +130,7 @@ pub fn Moves.of(puzzle: Puzzle, trip: Expedition, asked: Questions) -> Moves {
     puzzle,
     stops,
     flags: trip.flags,
+    crosses: trip.crosses,
     times_asked: asked.times,
     counts_when_asked: asked.counts_when_asked,
     is_over: trip.is_over,
@@ -140,6 +147,7 @@ pub fn Moves.replay(self, take trip: Expedition) -> Expedition {
     if flag is some(color) { trip.toggle_flag(valley, color) }
   }
 
+  trip.add_crosses(@crosses)
   if @is_over { trip.finish() }
   trip
 }

@@ -8,6 +8,19 @@ test "any moves replay to a game, which saves and replays as itself" (moves: Mov
   expect Moves.of(moves.puzzle, trip, Questions {}).replay(opening) == trip
 }
 
+test "a saved cross is replayed once, and only on an arc with no flag of its color" {
+  crosses: List<Cross> = [(4, :blue), (2, :blue), (0, :blue), (4, :blue), (-1, :red), (5, :red)]
+  moves = Moves {
+    puzzle: stroll(1),
+    stops: [7],
+    flags: [:blue],
+    crosses,
+    is_over: each(false, true),
+  }
+
+  expect moves.replay(Expedition(five_valleys(), three_outcrops(), 3)).crosses == [(4, :blue)]
+}
+
 test "the journal keeps the twenty latest games, once each" {
   var journal = Journal {}
   for number in 1..=21 {
@@ -38,6 +51,7 @@ test "one move of any kind keeps a game in a full journal, until a move is made 
   begun = each(
     Moves { puzzle: stroll(99), stops: [3] },
     Moves { puzzle: stroll(99), flags: [none, :red] },
+    Moves { puzzle: stroll(99), crosses: [(1, :red)] },
     Moves { puzzle: stroll(99), times_asked: 1 },
     Moves { puzzle: stroll(99), counts_when_asked: 1 },
     Moves { puzzle: stroll(99), is_over: true },
