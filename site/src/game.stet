@@ -126,6 +126,12 @@ pub fn toggle_flag(color: Color) {
   save()
 }
 
+pub fn toggle_crosses(color: Color) {
+  before_a_move()
+  @trip.toggle_crosses(@selected, color)
+  save()
+}
+
 pub fn ask_guide() {
   before_a_move()
   if @trip.is_over { return }

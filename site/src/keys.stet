@@ -3,12 +3,14 @@ import widgets/shortcuts { Command }
 import ./game
 import ./rules/glacier { Glacier }
 
-pub type Order = count | flag_blue | flag_red | ask_guide
+pub type Order = count | flag_blue | flag_red | cross_blue | cross_red | ask_guide
 
 pub const commands: List<Command<Order>> = [
   Command { id: :count, label: "Count stones here", keys: "c" },
   Command { id: :flag_blue, label: "Plant or take back a blue flag", keys: "b" },
   Command { id: :flag_red, label: "Plant or take back a red flag", keys: "r" },
+  Command { id: :cross_blue, label: "Cross off blue, or rub it out", keys: "shift+b" },
+  Command { id: :cross_red, label: "Cross off red, or rub it out", keys: "shift+r" },
   Command { id: :ask_guide, label: "Ask the guide", keys: "g" },
 ]
 
@@ -21,6 +23,8 @@ pub fn hear_shortcut(key: KeyEvent) {
     :count => game.count_here()
     :flag_blue => game.toggle_flag(:blue)
     :flag_red => game.toggle_flag(:red)
+    :cross_blue => game.toggle_crosses(:blue)
+    :cross_red => game.toggle_crosses(:red)
     :ask_guide => game.ask_guide()
   }
 

@@ -15,6 +15,7 @@ pub view Marker(reach: Int, on.hover: Bool) {
     transform="translate({sheet.coordinates(@spot)})"
     role="button"
     aria-label={@name}
+    aria-description={if @is_valley { arcs_in_words(reach) } else { none }}
     aria-pressed={game.selected == reach}
     tabindex={if game.selected == reach { 0 } else { -1 }}
     on.click={game.select(reach)}
@@ -45,9 +46,7 @@ view ValleyHead(valley: Int) {
 
   <g class="head" class.cleared={@suspected.is_empty() and @outcrop is none}>
     <circle class="disc" r="12.5"/>
-    for color in @suspected {
-      <path class="arc {color.name}" d="M0 -12.5A12.5 12.5 0 0 {Int(color)} 0 12.5"/>
-    }
+    for color in @suspected { <Arc color={color} is_crossed={is_crossed(valley, color)}/> }
     <text class="supply" y="4.5">"{game.land.glacier.total(valley)}"</text>
     if @outcrop is some(it) { <Crag outcrop={it}/> }
     if game.trip.flags[valley] is some(color) {
@@ -59,6 +58,31 @@ view ValleyHead(valley: Int) {
 
 fn may_hide(valley: Int, color: Color) -> Bool {
   not game.trip.is_over and game.sums.has_arc(valley, color)
+}
+
+fn is_crossed(valley: Int, color: Color) -> Bool { game.trip.crosses.has((valley, color)) }
+
+// What a screen reader says after a valley's name.
+fn arcs_in_words(valley: Int) -> Text? {
+  if game.trip.is_over { return none }
+  Color.all
+    .map(color => {
+      if not may_hide(valley, color) { return "{color.title} is ruled out." }
+      "{color.title} is {if is_crossed(valley, color) { "crossed off" } else { "open" }}."
+    })
+    .join(" ")
+}
+
+// Blue is on the left, and red on the right.
+view Arc(color: Color, is_crossed: Bool) {
+  <path
+    class="arc {color.name}"
+    class.crossed={is_crossed}
+    d="M0 -12.5A12.5 12.5 0 0 {Int(color)} 0 12.5"
+  />
+  if is_crossed {
+    <path class="cross {color.name}" d="M{if color == :blue { -19 } else { 10 }} -5l9 10m0 -10l-9 10"/>
+  }
 }
 
 // A richer outcrop is drawn larger.

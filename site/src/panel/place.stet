@@ -3,6 +3,7 @@ import icons { Icon }
 import ../game
 import ../rules/glacier { Glacier }
 import ../rules/stones { Color, Grade, Shares }
+import ./crosses { CrossButtons }
 import ./flags { FlagButtons }
 import ./ranges { Ranges }
 import ./tray { Tray }
@@ -32,6 +33,7 @@ pub view Place() {
         }
       </div>
       <Ranges reach={@reach}/>
+      <CrossButtons reach={@reach}/>
       if @ice.is_valley(@reach) { <FlagButtons valley={@reach}/> }
     }
   </section>
