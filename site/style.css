@@ -30,15 +30,17 @@
 
 h2 { font-size: 1.25rem }
 
-main { display: grid; grid-template-columns: minmax(0, 1fr) var(--panel-width); align-items: start; gap: 1rem }
-.chart { position: sticky; top: 1rem; overflow: clip; border-radius: 12px; box-shadow: 0 1px 6px #0004 }
-.panel { display: grid; grid-template-columns: minmax(0, 1fr); gap: 0.75rem }
+/* The two rows above the map are for messages, so that they don't push the panel down. */
+main { display: grid; grid-template: auto auto 1fr / minmax(0, 1fr) var(--panel-width); align-items: start; column-gap: 1rem }
+.chart { grid-row: 3; position: sticky; top: 1rem; overflow: clip; border-radius: 12px; box-shadow: 0 1px 6px #0004 }
+.panel { grid-area: 1 / 2 / -1; display: grid; grid-template-columns: minmax(0, 1fr); gap: 0.75rem }
 .panel small { color: var(--muted-foreground); font-size: 0.8rem }
 .panel .card { display: grid; grid-template-columns: minmax(0, 1fr); gap: 0.6rem; padding: 0.85rem 1rem }
 
 @media (width < 56rem) {
   .page { padding-inline: 0.6rem }
-  main { grid-template-columns: minmax(0, 1fr); gap: 0.75rem }
+  main { display: block }
+  .panel { margin-top: 0.75rem }
   .chart { position: relative; top: 0 }
   .playing .place { order: -1 }
 }

@@ -33,8 +33,8 @@ claim never uses Moves.replay except [game.saved_trip]
 view Page() {
   <div class="page" on.keydown={keys.hear_shortcut(event)}>
     <Masthead/>
-    <Messages/>
     <main>
+      <Messages/>
       <Chart key={game.puzzle}/>
       <div class="panel" class.playing={not game.trip.is_over}>
         if game.findings is some(findings) {

@@ -89,9 +89,10 @@ test "two messages cover nothing, even on a phone, and each is dismissed by itse
   tab.visit("/?glacier=99999&level=survey.")
   expect messages(tab) == ["Your saved games couldn’t be read.", no_puzzle("99999’s trek")]
 
-  parts = [".masthead", ".message:nth-of-type(1)", ".message:nth-of-type(2)", "main"]
+  parts = [".masthead", ".message:nth-of-type(1)", ".message:nth-of-type(2)", ".chart"]
   boxes = parts.map(part => tab.bounding_box(css(part)))
   for at in 1..boxes.size { expect boxes[at - 1].y + boxes[at - 1].height <= boxes[at].y }
+  expect not boxes.any(box => box.overlaps(tab.bounding_box(css(".panel"))))
   expect not tab.overflows_horizontally(css("html"))
 
   tab.click(css(".message:nth-of-type(1) button"))

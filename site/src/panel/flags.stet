@@ -31,16 +31,21 @@ pub view FlagList() {
 
 // Each status is there while it's empty too, so that a screen reader announces its first line.
 pub view FitLines() {
-  for color in Color.all {
-    <div role="status">
-      if game.fit(color) is some(fit) {
-        <p class="fit {color.name}">
-          <Icon name={if fit == :fits { icons.check } else { icons.triangle_alert }}/>
-          {words.fit_line(color, fit, game.land)}
-        </p>
-      }
-    </div>
-  }
+  <div class="fits">
+    for color in Color.all {
+      <div role="status">
+        if game.fit(color) is some(fit) {
+          <p class="fit {color.name}">
+            <Icon name={if fit == :fits { icons.check } else { icons.triangle_alert }}/>
+            {words.fit_line(color, fit, game.land)}
+          </p>
+        }
+      </div>
+    }
+    if Color.all.all(color => game.trip.flags_left(color) > 0) {
+      <small>"Plant all of a color’s flags, and they’re checked against your counts."</small>
+    }
+  </div>
 }
 
 pub view FlagButtons(valley: Int) {

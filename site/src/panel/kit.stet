@@ -14,7 +14,8 @@ pub view Kit() {
         for stop in 0..game.trip.stops { <i class.spent={stop >= game.trip.stops_left()}></i> }
       </span>
     </div>
-    <div><FlagList/><FitLines/></div>
+    <FlagList/>
+    <FitLines/>
     <button class="reveal" class.ready={@is_ready} on.click={game.ask_to_reveal()}>
       <Icon name={icons.mountain_snow}/>
       "Reveal the outcrops"

@@ -1,8 +1,9 @@
 .place { outline: none }
-.about { min-height: 2lh; font-size: 0.875rem }
+.about { font-size: 0.875rem }
+:global(.playing) .about { min-height: 2lh }
 /* Under the map, the buttons come before the tray, so that they're in reach without scrolling. */
 @media (width < 56rem) {
-  .about { min-height: 0 }
+  :global(.playing) .about { min-height: 0 }
   .place :global(.tray) { order: 1 }
 }
 

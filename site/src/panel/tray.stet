@@ -4,7 +4,7 @@ import vectors { vec2 }
 import ../land/sheet
 import ../rules/stones { Shares }
 
-const columns = 20
+const columns = 25
 const outlines: List<Text> = List.filled_by(100, outline)
 
 fn outline(at: Int) -> Text {
@@ -25,7 +25,7 @@ fn kind(shares: Shares?, at: Int) -> Literal {
 }
 
 pub view Tray(shares: Shares?) {
-  <svg class="tray" viewBox="0 0 320 80" aria-hidden="true">
+  <svg class="tray" viewBox="0 0 400 64" aria-hidden="true">
     for at, path in outlines key at {
       <path class={kind(shares, at)} d={path} style.transition-delay="{at * 4}ms"/>
     }

@@ -1,0 +1,73 @@
+import test_tabs { BrowserTab, css, open_blank_tab }
+import ./playing { count, count_at, flag, messages, pick, texts, valleys_with }
+
+with test_tabs
+
+fn shows_whole(tab: BrowserTab, selector: Str, height: F64) -> Bool {
+  box = tab.bounding_box(css(selector))
+  0.0 <= box.y and box.y + box.height <= height
+}
+
+// The panel at its tallest: a survey with every flag out, and both messages up.
+fn crowded_laptop() -> BrowserTab {
+  tab = open_blank_tab()
+  tab.resize(1366, 800)
+  tab.set_reduced_motion(true)
+  survey = `{"puzzle": {"number": 9, "level": "survey"}, "stops": [0,1,2,3,4,6,8,9,10,11,13],`
+    + `"flags": ["blue", "blue", "blue", "red", "red"]}`
+  tab.store(:local, "journal", `{"games": [7, ` + survey + "]}")
+  tab.visit("/?glacier=0")
+  expect messages(tab).size == 2 and count(tab, ".fit") == 2
+  tab
+}
+
+test "on a laptop, the selected place's card shows whole, in play and afterward" {
+  set_time_limit(120s)
+  tab = crowded_laptop()
+  is_over = each(false, true)
+  if is_over { tab.click("Reveal the outcrops") }
+  for place in ["Cairn", "Wolf", "Dove to Yarrow", "Quartz to Sedge", "The foot"] {
+    pick(tab, place)
+    expect shows_whole(tab, ".place", 800.0) and shows_whole(tab, "h1", 800.0)
+  }
+}
+
+test "on a laptop, the map stays in view down to the notebook's last line" {
+  set_time_limit(120s)
+  tab = crowded_laptop()
+  count_at(tab, "Wolf")
+  tab.click(each("Ask the guide", "Reveal the outcrops"))
+  expect not shows_whole(tab, ".log", 800.0)
+  tab.scroll_by(css("html"), 0.0, 2000.0)
+  expect shows_whole(tab, ".log", 800.0) and shows_whole(tab, ".chart", 800.0)
+}
+
+test "a flag's line doesn't move the button that has just been pressed" {
+  set_time_limit(120s)
+  tab = open_blank_tab()
+  tab.resize(1366, 800)
+  tab.visit("/")
+  pick(tab, "Jay")
+  before = tab.bounding_box("Flag blue")
+  for (valley, color) in [("Vole", "red"), ("Yarrow", "blue"), ("Jay", "blue")] {
+    flag(tab, valley, color)
+    expect tab.bounding_box("Flag blue") == before
+  }
+}
+
+test "on a phone, ranges, crosses and lines fit, and work by touch" {
+  set_time_limit(120s)
+  tab = open_blank_tab()
+  tab.add_touch_screen()
+  tab.resize(each(320, 375), 740)
+  tab.visit("/")
+  tab.tap(css("#place-26"))
+  expect texts(tab, ".ranges dd") == ["none, 14, 35 or 56", "none or 14"]
+  for button in ["Cross off blue", "Flag red"] { tab.tap(button) }
+  expect valleys_with(tab, ".cross.blue") == ["Vole"]
+  expect texts(tab, ".fit") == ["Red fits every count."]
+  expect shows_whole(tab, ".chart", 740.0) and shows_whole(tab, ".ranges", 740.0)
+  for part in ["html", ".place", ".cross-buttons .blue", ".kit"] {
+    expect not tab.overflows_horizontally(css(part))
+  }
+}
