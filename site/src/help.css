@@ -14,4 +14,5 @@ text { fill: var(--blue); font-size: 15px; font-weight: 700; text-anchor: middle
 .source text { fill: var(--ink); font-size: 12.5px }
 .source.blue text { fill: white }
 
-.first-step { margin: 0; padding: 0.5rem 0.8rem; border-inline-start: 3px solid var(--gold); font-size: 0.875rem }
+.first-step, .worked { margin: 0; padding: 0.5rem 0.8rem; border-inline-start: 3px solid var(--gold); font-size: 0.875rem }
+.worked strong { white-space: nowrap }

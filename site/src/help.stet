@@ -34,13 +34,50 @@ pub view Help(on.close) {
         "them, a fair one 50% and a rich one 80%. No valley has two."
       </li>
       <li>"Blue and red shares are rounded up, so 0% means that there’s none upstream."</li>
-      <li>"A valley loses its blue or red arc when your counts leave no room for an outcrop there."</li>
     </ul>
+    <Sums/>
+    <Pencil/>
     <h3>"Keys"</h3>
     <p>"Tab to the selected circle, and the arrows walk up and down the ice."</p>
     <shortcuts.Sheet commands={keys.commands}/>
     <footer><button class="primary" on.click={on.close()}>"Back to the ice"</button></footer>
   </dialog.Dialog>
+}
+
+view Sums() {
+  <h3>"The sums"</h3>
+  <p>
+    "Each place shows the fewest and most stones of each color that could pass it. The sums know "
+    "your counts, that loads add up, and that a valley sheds from none to 80% of its stones in a "
+    "color. They don’t use how many outcrops there are, so that reasoning is yours."
+  </p>
+  <p>
+    "A valley lists which of none and its three yields are in its range. It loses its blue or red "
+    "arc when only none is left."
+  </p>
+  <p class="worked">
+    "Say you count 36–40 blue stones at a junction, and 14–18 on one of its two branches. The other "
+    "branch then brings at least " <strong>"36 − 18 = 18"</strong> " and at most "
+    <strong>"40 − 14 = 26"</strong> ". If it’s a valley of 40, where an outcrop would color 8, 20 or "
+    "32, only 20 is left."
+  </p>
+}
+
+view Pencil() {
+  <h3>"Crossing off, and checking your flags"</h3>
+  <ul>
+    <li>
+      "Cross off a color to note your own guess. It puts an × on that arc in a valley, or in every "
+      "valley above a junction or the foot, unless it has a flag of that color. If they’re all "
+      "crossed already, it rubs them out. Nothing stops you crossing off a real outcrop."
+    </li>
+    <li>
+      "Once all of a color’s flags are planted, a line beside them says whether some sizes of "
+      "outcrop there would give every count. If not, it names the first count that they can’t give "
+      "along with those before it. Flags that fit may still be wrong."
+    </li>
+    <li>"None of this costs a stop, or counts as a question to the guide."</li>
+  </ul>
 }
 
 // Two glaciers that leave the same trace.

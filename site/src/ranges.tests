@@ -45,3 +45,10 @@ test "the sums can settle a valley that hasn't been counted, and go at the revea
   pick(tab, "Vole")
   expect count(tab, ".ranges, .arc") == 0
 }
+
+test "How to play works a subtraction, and gives the keys for crossing off" {
+  tab = open_tab("/")
+  tab.click("How to play")
+  expect texts(tab, ".worked strong") == ["36 − 18 = 18", "40 − 14 = 26"]
+  for color in ["blue", "red"] { expect tab.is_visible("Cross off {color}, or rub it out") }
+}
