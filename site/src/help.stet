@@ -58,7 +58,8 @@ view Sums() {
   <p class="worked">
     "Say you count 36–40 blue stones at a junction, and 14–18 on one of its two branches. The other "
     "branch then brings at least " <strong>"36 − 18 = 18"</strong> " and at most "
-    <strong>"40 − 14 = 26"</strong> ". If it’s a valley of 40, where an outcrop would color 8, 20 or "
+    <strong>"40 − 14 = 26"</strong>
+    ". If it’s a valley of 40, where an outcrop would color 8, 20 or "
     "32, only 20 is left."
   </p>
 }

@@ -46,7 +46,9 @@ view ValleyHead(valley: Int) {
 
   <g class="head" class.cleared={@suspected.is_empty() and @outcrop is none}>
     <circle class="disc" r="12.5"/>
-    for color in @suspected { <Arc color={color} is_crossed={is_crossed(valley, color)}/> }
+    for color in @suspected {
+      <Arc color={color} is_crossed={is_crossed(valley, color)}/>
+    }
     <text class="supply" y="4.5">"{game.land.glacier.total(valley)}"</text>
     if @outcrop is some(it) { <Crag outcrop={it}/> }
     if game.trip.flags[valley] is some(color) {
@@ -81,7 +83,10 @@ view Arc(color: Color, is_crossed: Bool) {
     d="M0 -12.5A12.5 12.5 0 0 {Int(color)} 0 12.5"
   />
   if is_crossed {
-    <path class="cross {color.name}" d="M{if color == :blue { -19 } else { 10 }} -5l9 10m0 -10l-9 10"/>
+    <path
+      class="cross {color.name}"
+      d="M{if color == :blue { -19 } else { 10 }} -5l9 10m0 -10l-9 10"
+    />
   }
 }
 

@@ -50,7 +50,10 @@ fn why_missed(findings: Findings, color: Color) -> Text? {
   fit = try game.fit(color)
   for valley, flag in game.trip.flags {
     if flag != color or findings.bedrock[valley]?.color == color { continue }
-    if fit == :fits { return "{color.title} fitted every count, but so did the truth." }
+    if fit == :fits {
+      return "{color.title} fitted every count, but so did the truth."
+    }
+
     return words.fit_line(color, fit, game.land)
   }
 

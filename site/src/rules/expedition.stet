@@ -48,6 +48,8 @@ pub type Expedition {
   claim every color: Color {
     @flags.count(flag => flag == color) <= @notebook.wanted.of(color)
   }
+  // A cross is always on an arc, and never under a flag of its own color.
+  claim every it in @crosses { can_cross(Sums(@notebook), @flags, it) }
   // A finished game stays just as it ended.
   claim every method {
     if old @is_over { identical(self, old self) }
@@ -81,6 +83,7 @@ pub fn Expedition.new(glacier: Glacier, bedrock: Bedrock, stops: Size) -> Expedi
   claim result.notebook.samples == [sample(result.loads, glacier.foot())]
   claim result.bedrock == bedrock and result.stops == stops
   claim not result.is_over and every flag in result.flags { flag is none }
+  claim result.crosses.is_empty()
 
   loads = carry(glacier, bedrock)
   wanted = Wanted { blue: outcrop_count(bedrock, :blue), red: outcrop_count(bedrock, :red) }
@@ -247,7 +250,28 @@ pub fn Expedition.findings(self) -> Findings? {
   Findings { bedrock: @bedrock, loads: @loads, found }
 }
 
-// The page never dims the valley that a color really comes from.
+// The sums never rule out the truth: a place's real load is in its range.
+pub proof fn keeps_the_load_in_range(trip: Expedition, reach: Int, color: Color) {
+  require trip.notebook.glacier.has(reach)
+  claim if Sums(trip.notebook) returns found {
+    found.range(reach, color).has(trip.loads[reach].of(color))
+  }
+
+  truth.could_be_the_loads(trip.notebook, trip.bedrock, trip.loads, color)
+}
+
+// An outcrop's valley keeps its arc, and lists its yield.
+pub proof fn keeps_a_sources_arc(trip: Expedition, valley: Int, color: Color) {
+  require trip.notebook.glacier.is_valley(valley) and trip.bedrock[valley]?.color == color
+  claim if Sums(trip.notebook).has_arc(valley, color) returns has_arc { has_arc }
+  claim if Sums(trip.notebook).amounts(valley, color) returns amounts {
+    amounts.has(trip.loads[valley].of(color))
+  }
+
+  keeps_the_load_in_range(trip, valley, color)
+}
+
+// The guide never gives up on the valley that a color really comes from.
 pub proof fn never_rules_out_a_source(trip: Expedition, valley: Int, color: Color) {
   require trip.notebook.glacier.is_valley(valley) and trip.bedrock[valley]?.color == color
   claim not trip.notebook.rules_out(valley, color)
@@ -261,7 +285,7 @@ pub proof fn never_rules_out_a_source(trip: Expedition, valley: Int, color: Colo
   }
 }
 
-// It does dim every valley above a count, for each color that isn't at that place.
+// She does rule out every valley above a count, for each color that isn't at that place.
 pub proof fn rules_out_all_above(trip: Expedition, reach: Int, valley: Int, color: Color) {
   require trip.notebook.has_sampled(reach) and trip.notebook.glacier.flows_to(valley, reach)
   claim if trip.notebook.rules_out(valley, color) returns false { trip.loads[reach].of(color) > 0 }

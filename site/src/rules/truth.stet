@@ -4,6 +4,7 @@ import ./explanations { coming_down, could_shed, explains, is_rising, rounds_up_
 import ./glacier { Glacier, Reach }
 import ./notebook { Notebook }
 import ./stones { Color, Load, Shares }
+import ./sums
 
 // Blue and red are the load's real shares, rounded up to a whole percent.
 pub spec fn shows(shares: Shares, load: Load) -> Bool {
@@ -48,6 +49,22 @@ pub proof fn explains_the_counts(notebook: Notebook, rock: Bedrock, loads: [Load
 
   prove every it in notebook.samples { would_give(notebook, it, color, valleys, shed) } by {
     is_the_load(notebook.glacier, rock, loads, color, it.reach)
+    bedrock.keeps_every_stone(notebook.glacier, rock, loads, it.reach)
+  }
+}
+
+// The real loads of a color keep to the three facts that the sums use.
+pub proof fn could_be_the_loads(notebook: Notebook, rock: Bedrock, loads: [Load], color: Color) {
+  require are_balanced(notebook.glacier, rock, loads)
+  require every it in notebook.samples {
+    notebook.glacier.has(it.reach) and shows(it.shares, loads[it.reach])
+  }
+
+  claim sums.could_flow(notebook, color, loads.map(load => load.of(color)))
+
+  prove every it in notebook.samples {
+    rounds_up_to(loads[it.reach].of(color), notebook.glacier.total(it.reach), it.shares.of(color))
+  } by {
     bedrock.keeps_every_stone(notebook.glacier, rock, loads, it.reach)
   }
 }
