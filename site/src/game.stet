@@ -8,7 +8,6 @@ import ./land/atlas { Atlas, GlacierNumber }
 import ./land/lanes
 import ./link { Link }
 import ./playback
-import ./rules/checking { Fit }
 import ./rules/deal { Level }
 import ./rules/stones { Color }
 import ./rules/expedition { Expedition }
@@ -107,8 +106,6 @@ pub fn set_out(next: Puzzle) {
 }
 
 pub fn go_to_next() { set_out(Puzzle { ..@puzzle, number: unvisited_number() }) }
-
-pub fn fit(color: Color) -> Fit? { checking.fit(@trip.notebook, @trip.flags, color) }
 
 pub fn select(reach: Int) { @selected = reach }
 

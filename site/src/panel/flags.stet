@@ -34,7 +34,7 @@ pub view FitLines() {
   <div class="fits">
     for color in Color.all {
       <div role="status">
-        if game.fit(color) is some(fit) {
+        if game.trip.fit(color) is some(fit) {
           <p class="fit {color.name}">
             <Icon name={if fit == :fits { icons.check } else { icons.triangle_alert }}/>
             {words.fit_line(color, fit, game.land)}

@@ -47,7 +47,7 @@ fn effort(stops: Int) -> Text {
 
 // It's none unless all of a color's flags were planted, and one of them missed.
 fn why_missed(findings: Findings, color: Color) -> Text? {
-  fit = try game.fit(color)
+  fit = try game.trip.fit(color)
   for valley, flag in game.trip.flags {
     if flag != color or findings.bedrock[valley]?.color == color { continue }
     if fit == :fits {

@@ -1,5 +1,6 @@
 // One game: the counts that have been made, the flags and crosses, and the hidden answer.
 import ./bedrock { Bedrock, carry }
+import ./checking { Fit }
 import ./explanations
 import ./glacier { Glacier }
 import ./guide { Advice }
@@ -187,6 +188,14 @@ fn can_cross(arcs: Sums, flags: [Color?], cross: Cross) -> Bool {
 // The crosses that "Cross off" at this place would make, or rub out.
 pub fn Expedition.crossable(self, reach: Int, color: Color) -> List<Cross> {
   require @notebook.glacier.has(reach)
+  claim every it: Cross {
+    result.has(it)
+      == (not @is_over
+        and it.1 == color
+        and @notebook.glacier.reaches[reach].drains(it.0)
+        and @flags[it.0] != color
+        and Sums(@notebook).has_arc(it.0, color))
+  }
 
   if @is_over { return [] }
   (arcs, drained) = (Sums(@notebook), @notebook.glacier.reaches[reach])
@@ -204,6 +213,14 @@ pub fn Expedition.has_crosses(self, wanted: [Cross]) -> Bool {
 
 pub fn Expedition.toggle_crosses(edit self, reach: Int, color: Color) {
   require @notebook.glacier.has(reach)
+  claim identical(self, Expedition { ..old self, crosses: @crosses })
+
+  // They're all crossed, or all rubbed out if they were all crossed, and no other cross changes.
+  spec targets = (old self).crossable(reach, color)
+  spec were_crossed = every it in targets { (old @crosses).has(it) }
+  claim every it: Cross {
+    @crosses.has(it) == if targets.has(it) { not were_crossed } else { (old @crosses).has(it) }
+  }
 
   chosen = @crossable(reach, color)
   if @has_crosses(chosen) {
@@ -215,12 +232,21 @@ pub fn Expedition.toggle_crosses(edit self, reach: Int, color: Color) {
 
 // Makes those of these crosses that the rules allow.
 pub fn Expedition.add_crosses(edit self, wanted: [Cross]) {
+  claim identical(self, Expedition { ..old self, crosses: @crosses })
+  claim every it: Cross {
+    @crosses.has(it)
+      == ((old @crosses).has(it)
+        or (wanted.has(it) and not @is_over and can_cross(Sums(@notebook), @flags, it)))
+  }
+
   if @is_over { return }
   arcs = Sums(@notebook)
   for cross in wanted {
     if can_cross(arcs, @flags, cross) and not @crosses.has(cross) { @crosses.push(cross) }
   }
 }
+
+pub fn Expedition.fit(self, color: Color) -> Fit? { checking.fit(@notebook, @flags, color) }
 
 pub fn Expedition.advice(self) -> Advice { guide.advise(@notebook) }
 
@@ -353,4 +379,30 @@ pub proof fn her_only_answer_is_right(trip: Expedition, valley: Int, color: Colo
 pub proof fn advice_ignores_the_outcrops(one: Expedition, other: Expedition) {
   require identical(one.notebook, other.notebook)
   claim identical(one.advice(), other.advice())
+}
+
+// Move the outcrops anywhere that gives the same counts, and cross off anything at all. The ranges,
+// the arcs and the flags' lines stay the same.
+pub proof fn sums_ignore_outcrops_and_crosses(one: Expedition, other: Expedition, color: Color) {
+  require identical(one.notebook, other.notebook) and one.flags == other.flags
+  claim identical(Sums(one.notebook), Sums(other.notebook))
+  claim one.fit(color) == other.fit(color)
+}
+
+// A player who has flagged just the real outcrops of a color is never told that they fail.
+pub proof fn the_right_flags_fit(trip: Expedition, color: Color) {
+  require every valley, flag in trip.flags {
+    (flag == color) == (trip.bedrock[valley]?.color == color)
+  }
+
+  claim if trip.fit(color) returns fit { fit == Fit.fits }
+
+  (rock, loads) = (trip.bedrock, trip.loads)
+  truth.explains_the_counts(trip.notebook, rock, loads, color)
+  truth.are_flagged(rock, trip.flags, color, rock.size)
+  valleys = truth.sources(rock, color, rock.size)
+  amounts = truth.amounts(rock, loads, color, rock.size)
+  prove every counts in 0..=trip.notebook.samples.size {
+    checking.gives_the_first(trip.notebook, color, valleys, amounts, counts)
+  }
 }

@@ -75,6 +75,23 @@ spec fn covers(found: [Bounds], loads: [Int]) -> Bool {
   every at in 0..found.size { found[at].least <= loads[at] <= found[at].most }
 }
 
+// The place has been counted, and had none of this color.
+pub spec fn is_counted_empty(notebook: Notebook, reach: Int, color: Color) -> Bool {
+  notebook.shares_at(reach) is some(shares) and shares.of(color) == 0
+}
+
+spec fn keeps_to_empty_counts(notebook: Notebook, color: Color, found: [Bounds]) -> Bool {
+  every at in 0..found.size {
+    found[at].least >= 0 and if is_counted_empty(notebook, at, color) { found[at].most <= 0 }
+  }
+}
+
+spec fn bounds_its_branches(notebook: Notebook, found: [Bounds], at: Int) -> Bool {
+  if notebook.glacier.reaches[at].junction is some(it) {
+    found[it.left].most <= found[at].most and found[it.right].most <= found[at].most
+  }
+}
+
 // The ice never forks, so one pass down it and one back up bring every count to every place.
 fn ranges(notebook: Notebook, color: Color) -> List<Bounds> {
   claim result.size == notebook.glacier.reaches.size
@@ -84,8 +101,13 @@ fn ranges(notebook: Notebook, color: Color) -> List<Bounds> {
     if could_flow(notebook, color, loads) { covers(result, loads) }
   }
 
+  claim keeps_to_empty_counts(notebook, color, result)
+  claim every at in 0..result.size { bounds_its_branches(notebook, result, at) }
+
   var found = added_up(notebook, color)
   for at, reach in reverse notebook.glacier.reaches {
+    invariant keeps_to_empty_counts(notebook, color, found)
+    invariant every done in at + 1..found.size { bounds_its_branches(notebook, found, done) }
     invariant every loads: List<Int> {
       if could_flow(notebook, color, loads) { covers(found, loads) }
     }
@@ -105,8 +127,11 @@ fn added_up(notebook: Notebook, color: Color) -> List<Bounds> {
     if could_flow(notebook, color, loads) { covers(result, loads) }
   }
 
+  claim keeps_to_empty_counts(notebook, color, result)
+
   var found = List<Bounds>()
   for at, reach in notebook.glacier.reaches {
+    invariant keeps_to_empty_counts(notebook, color, found)
     invariant every loads: List<Int> {
       if could_flow(notebook, color, loads) { covers(found, loads) }
     }
@@ -125,6 +150,7 @@ fn added_up(notebook: Notebook, color: Color) -> List<Bounds> {
 }
 
 fn counted(notebook: Notebook, reach: Int, color: Color) -> Bounds? {
+  claim if is_counted_empty(notebook, reach, color) { result?.most == 0 }
   claim every loads: List<Int> {
     if could_flow(notebook, color, loads) and result is some(it) {
       it.least <= loads[reach] <= it.most
@@ -134,4 +160,28 @@ fn counted(notebook: Notebook, reach: Int, color: Color) -> Bounds? {
   shares = try notebook.shares_at(reach)
   (least, most) = stones.stones_behind(shares.of(color), notebook.glacier.total(reach))
   Bounds { least, most }
+}
+
+// A count with none of a color takes that arc from every valley above it.
+pub proof fn clears_all_above(notebook: Notebook, reach: Int, valley: Int, color: Color) {
+  require notebook.glacier.has(reach) and notebook.glacier.flows_to(valley, reach)
+  require is_counted_empty(notebook, reach, color)
+  claim if Sums(notebook).has_arc(valley, color) returns has_arc { not has_arc }
+
+  is_no_more_above(notebook, ranges(notebook, color), reach, valley)
+}
+
+proof fn is_no_more_above(notebook: Notebook, found: [Bounds], reach: Int, valley: Int) {
+  require notebook.glacier.has(reach) and found.size == notebook.glacier.reaches.size
+  require every at in 0..found.size { bounds_its_branches(notebook, found, at) }
+  claim if notebook.glacier.flows_to(valley, reach) {
+    0 <= valley < found.size and found[valley].most <= found[reach].most
+  }
+
+  decreases reach
+
+  if notebook.glacier.reaches[reach].junction is some(it) {
+    is_no_more_above(notebook, found, it.left, valley)
+    is_no_more_above(notebook, found, it.right, valley)
+  }
 }

@@ -106,3 +106,13 @@ proof fn is_a_valleys_own(reach: Reach, rock: Bedrock, loads: [Load], color: Col
 
   if end > 0 { is_a_valleys_own(reach, rock, loads, color, end - 1) }
 }
+
+// Flags on just the outcrops of a color are in just its sources.
+pub proof fn are_flagged(rock: Bedrock, flags: [Color?], color: Color, end: Int) {
+  require 0 <= end <= rock.size and flags.size == rock.size
+  require every valley, flag in flags { (flag == color) == (rock[valley]?.color == color) }
+  claim range_list(0, end).filter(valley => flags[valley] == color) == sources(rock, color, end)
+  decreases end
+
+  if end > 0 { are_flagged(rock, flags, color, end - 1) }
+}
