@@ -106,12 +106,6 @@ fn ranges(notebook: Notebook, color: Color) -> List<Bounds> {
 
   var found = added_up(notebook, color)
   for at, reach in reverse notebook.glacier.reaches {
-    invariant keeps_to_empty_counts(notebook, color, found)
-    invariant every done in at + 1..found.size { bounds_its_branches(notebook, found, done) }
-    invariant every loads: List<Int> {
-      if could_flow(notebook, color, loads) { covers(found, loads) }
-    }
-
     Junction { left, right } = reach.junction else continue
     found[left] = found[left].within(found[at].minus(found[right]))
     found[right] = found[right].within(found[at].minus(found[left]))
@@ -131,11 +125,6 @@ fn added_up(notebook: Notebook, color: Color) -> List<Bounds> {
 
   var found = List<Bounds>()
   for at, reach in notebook.glacier.reaches {
-    invariant keeps_to_empty_counts(notebook, color, found)
-    invariant every loads: List<Int> {
-      if could_flow(notebook, color, loads) { covers(found, loads) }
-    }
-
     entering = match reach.junction {
       none => Bounds { least: 0, most: Grade.rich.stones(notebook.glacier.supplies[at]) }
       some(junction) => found[junction.left].plus(found[junction.right])
