@@ -141,3 +141,14 @@ test "crosses that failed to save come together with another tab's moves" {
     expect texts(it, ".stops strong, .flags .planted") == ["9 stops left", "Vole"]
   }
 }
+
+test "a game of nothing but unsaved crosses is saved by a later move in another game" {
+  tab = open_tab("/")
+  tab.set_storage_full(true)
+  cross_off(tab, "Ibex to Kite", "red")
+  set_out(tab, "12", "Stroll")
+  tab.set_storage_full(false)
+  count_at(tab, "Owl")
+  tab.visit("/?glacier=9&level=trek")
+  expect crossed(tab, "red") == ["Ibex", "Jay"]
+}
