@@ -13,7 +13,7 @@ text { text-anchor: middle; font-size: 12.5px; font-weight: 700; fill: var(--ink
 .disc { fill: white; stroke: #b3c4cd; stroke-width: 1 }
 .arc { fill: none; stroke: color-mix(in srgb, var(--stone) 70%, white); stroke-width: 2.6 }
 .arc.crossed { stroke-width: 1.6; stroke-dasharray: 1.6 2.4 }
-.cross { stroke: color-mix(in srgb, var(--stone) 55%, black); stroke-width: 2.6; stroke-linecap: round }
+.cross { fill: color-mix(in srgb, var(--stone) 65%, black); stroke: white; stroke-width: 2.4; paint-order: stroke }
 .name {
   font: italic 700 15px var(--font-heading);
   stroke: #fffdf7;

@@ -85,7 +85,8 @@ view Arc(color: Color, is_crossed: Bool) {
   if is_crossed {
     <path
       class="cross {color.name}"
-      d="M{if color == :blue { -19 } else { 10 }} -5l9 10m0 -10l-9 10"
+      transform="translate({if color == :blue { -14.5 } else { 14.5 }} 0) rotate(45)"
+      d="M-1.4 -7h2.8v5.6h5.6v2.8h-5.6v5.6h-2.8v-5.6h-5.6v-2.8h5.6Z"
     />
   }
 }
