@@ -3,7 +3,7 @@
 Blue boulders litter the foot of a glacier that thirty valleys feed. You have a few stops in which to find the outcrops that they came from.
 
 1. **Count.** Pick a circle on the ice, and spend a stop to see what share of its rubble is blue, red or plain. Each valley that joins dilutes the trail, so a weak trace may be a small outcrop nearby or a rich one far up.
-2. **Flag** the valleys that you suspect. If you're stuck, ask the guide.
+2. **Flag** the valleys that you suspect, and cross off those that you don't. The page does the sums, and checks your flags against your counts. If you're stuck, ask the guide.
 3. **Reveal** the outcrops, and watch seven centuries of stones come down. Any junction then shows its sums.
 
 Each glacier number gives its own map, at three levels. The address names the puzzle, so it can be shared, and the browser keeps your latest twenty games. "How to play" has the keys.
@@ -20,13 +20,13 @@ It's written in Stet, whose pages are experimental. It has only been tried in Ch
 None of these costs a stop or counts as a question. Ranges and crosses go at the reveal, as the arcs do.
 
 - **Ranges.** A junction or the foot shows the fewest and most stones of each color that could pass it. That takes each color by itself, and uses just three facts: each count's range, that loads add up, and that a valley sheds from none to 80% of its stones in a color. A valley lists which of none and its three yields are in its range, and loses its arc just when only none is left.
-- **Crosses.** "Cross off" acts on the valleys at or above a place that have that color's arc and no flag of that color. If they're all crossed, it rubs their crosses out. A cross goes for good when its arc does, or when a flag of its color is planted there. Crosses are guesses, and change nothing else. They're saved and shared between tabs as flags are, and are fixed once the game is over.
+- **Crosses.** "Cross off" acts on the valleys at or above a place that have that color's arc and no flag of that color. If they're all crossed, it rubs their crosses out. A cross goes for good when its arc does, or when a flag of its color is planted there. Crosses are guesses, and change nothing else. The keys are Shift+B and Shift+R. Crosses are saved and shared between tabs as flags are, and are fixed once the game is over.
 - **Checking flags.** While all of a color's flags are planted, a line says whether some sizes of outcrop there would give every count. If not, it names the first count that none would give together with those before it. The verdict has a line for each such color that has a miss.
 
 ## Limits
 
 - The guide chooses her stop one color at a time, so about one stop in sixty tells less than the best. Weighing both together would change what links and saved games open.
-- All games are saved under one key, and browsers don't lock it. Two saves that cross may lose a flag's move, or the last move of a tab that closes just then.
+- All games are saved under one key, and browsers don't lock it. Two saves that cross may lose a move of a flag or a cross, or the last move of a tab that closes just then.
 
 ## The rules that it keeps
 
@@ -40,6 +40,10 @@ These hold for every glacier and every way to place outcrops on it, in any call 
 - **The guide considers just the answers that fit.** Each would give every count, none that would is left out, and the true one is always among them. When she has no more stops to suggest, her answer is the true one.
 - **Her last guess could be true, and is her likeliest.** It would give every count, and has no valley in both colors. No other answer that she lists has more ways to grade its outcrops. That she lists each answer and each way only once is only tested.
 - **Counts are true.** Blue and red are the real shares, rounded up to a whole percent, so a trace is never missed or made up. The range of stones for a share is just those that would round to it. A count with none of a color rules out every valley above it, and the counts never rule out the valley that a color really comes from.
+- **The sums never rule out the truth.** Each place's real load is in its range, and an outcrop's valley keeps its arc and lists its yield. A valley lists just those of none and its yields that are in its range, and has an arc just when it lists a yield. A count with none of a color takes that arc from every valley above it. That a range is no wider than the three facts allow is only tested.
+- **A flag's line is right.** There's one just when all of a color's flags are planted. If it says that they fit, some sizes give every count. If it names a count, some sizes give those before it, and none give it too. Flags on just a color's real outcrops always fit. Putting that in words, and choosing the verdict's lines, is only tested.
+- **Ranges, arcs and lines don't look at the outcrops.** Two games with the same notebook and flags get the same ones, whatever is crossed off.
+- **Crosses are only notes.** Crossing off changes nothing in a game but the crosses, and neither the guide nor the score depends on them. It crosses, or rubs out, just the valleys given above. A cross is always on an arc with no flag of its color. A count removes just those whose arcs go, and a flag just its own. Saving them and sharing them between tabs is only tested.
 - **The game is fair.** A deal has its level's outcrops and stops, and no flags. The foot is counted for free, and any other place costs one stop, once. No move shifts an outcrop, adds a stop or rubs out a count. You can't count more often than you have stops, or plant more flags of a color than it has outcrops. The score is the number of outcrops with a flag of their own color, and the game's findings are given out only when it's over. That nothing else in expedition.stet gives them away rests on reading it.
 - **The same question counts once.** Asking the guide again with no stop spent adds nothing. A game's first question counts, and its second does if a stop came between. A save of a game doesn't forget when she was last asked in it. That each later question counts after a stop, and that the page carries this through reloads, visits and other tabs, is only tested.
 - **A finished game stays finished.** No move changes it. The journal never saves other moves over it, and it opens finished, for as long as it's among the latest twenty that have a move in them. Nor does a save rub out a count of a game in play. That the page saves each move, takes up another tab's, and reopens a game with its counts and flags, is only tested.
@@ -58,14 +62,17 @@ These hold for every glacier and every way to place outcrops on it, in any call 
 
 - **A link or a saved game opens the same puzzle.** The junctions, supplies and outcrops of about sixty glaciers are recorded at all three levels, in puzzles.tests. A change that moved only other glaciers would get by.
 - **The guide's odds count every way that both colors could lie, and her stop is the one that tells most, taking each color by itself.** Those, her answers and her guess are compared with a slow guide that tries every layout, at all three levels, on a crowded seven-valley glacier and on real ones.
+- **Ranges are as narrow as the three facts allow, and no narrower.** Their ends are compared with a slow model that lists every load, on a five-valley glacier and on real ones.
 - What she shows is about the game as it now stands. That's checked after every event in the page's tests.
 - The ice on the map joins up as the rules say, and doesn't cross itself. Each lane leads downstream, and drawn boulders are followed from their outcrop until they rest.
 - Each dot in the descent is five stones, in its outcrop's proportion, and none is lost.
-- A tab that missed another's moves takes them up before it makes its own. Two saves within a few milliseconds may cross. A tab that still shows the game then puts back its counts, its questions and its end, but not a flag that it had just moved.
-- If a save fails, the page says so and the game goes on. The tab still hears other tabs, and once there's room its next move saves every game that it couldn't, beside what they saved. In a game that both played, the counts of both are kept, and this tab's flags stand if it moved one.
+- A tab that missed another's moves takes them up before it makes its own. Two saves within a few milliseconds may cross. A tab that still shows the game then puts back its counts, its questions and its end, but not a flag or a cross that it had just moved.
+- If a save fails, the page says so and the game goes on. The tab still hears other tabs, and once there's room its next move saves every game that it couldn't, beside what they saved. In a game that both played, the counts of both are kept, and this tab's flags stand if it moved one. Each cross is as the tab that changed it left it, unless a flag rubs it out.
 - Only a saved game that can't be read is lost, and the page says how many were. The next save leaves them out, and keeps the damaged text under `journal.replaced` if there's room. A text of which nothing can be made out goes under `journal.unread`, and saves fail until there's room for that. If the text is no longer JSON, each game that's still whole is picked out of it, and the number lost may be too low.
 - A game that an earlier version saved keeps its number of questions, and its next one counts. The number stops at 2^56, the most that can be saved.
 - A broken link opens its glacier's trek if only its level is wrong, and otherwise the latest game. The page says which puzzle that is. That message and the one about lost games stay until they're dismissed or the puzzle changes, and cover nothing.
+- At 1366 by 800 the selected place's card shows whole, in play and afterward, and the map stays in view down to the notebook's last line.
+- A crossed arc is dotted and has an ×, and a valley's description tells a screen reader whether each color is open, crossed off or ruled out. The flags' lines are status messages. No real screen reader has been tried.
 - All else that the page shows and does: its figures, tray, tags, notebook, keys, zoom, saving, links and phone layout.
 
 ## Choices that the brief left open
@@ -79,7 +86,7 @@ These hold for every glacier and every way to place outcrops on it, in any call 
 
 | In site/src | |
 |-|-|
-| rules/ | Stones, loads, one game, the guide, the count of questions and the descent, with the claims. It has no vars or views. explanations.stet and truth.stet are only for proofs. |
+| rules/ | Stones, loads, one game, the sums, the check of flags, the guide, the count of questions and the descent, with the claims. It has no vars or views. explanations.stet and truth.stet are only for proofs. |
 | land/ | Plain functions that grow a glacier's map, its lanes of ice and its mountains. |
 | briefing.stet | The guide's words, fans and beacon, as plain values. |
 | game.stet, playback.stet, link.stet | The page's state, and the puzzle that an address names. |

@@ -43,7 +43,7 @@ test "the sums can settle a valley that hasn't been counted, and go at the revea
   tab.click("Reveal anyway")
   expect texts(tab, ".effort") == ["You made 2 stops, with no help. The guide would have made 7."]
   pick(tab, "Vole")
-  expect count(tab, ".ranges, .arc") == 0
+  expect count(tab, ".ranges, .arc, .fit") == 0
 }
 
 test "How to play works a subtraction, and gives the keys for crossing off" {
