@@ -23,6 +23,14 @@ None of these costs a stop or counts as a question. Ranges and crosses go at the
 - **Crosses.** "Cross off" acts on the valleys at or above a place that have that color's arc and no flag of that color. If they're all crossed, it rubs their crosses out. A cross goes for good when its arc does, or when a flag of its color is planted there. Crosses are guesses, and change nothing else. The keys are Shift+B and Shift+R. Crosses are saved and shared between tabs as flags are, and are fixed once the game is over.
 - **Checking flags.** While all of a color's flags are planted, a line says whether some sizes of outcrop there would give every count. If not, it names the first count that none would give together with those before it. The verdict has a line for each such color that has a miss.
 
+## Undo
+
+Undo, or Ctrl+Z (⌘Z on a Mac), takes back the latest press of Flag or Cross off that changed something, and selects the place where it was made. It goes back through every such press made in this tab since the puzzle was opened in it. It's free, leaves the guide's words up, and is saved and shared as a flag's move is. There's no redo, and the key does nothing under a dialog.
+
+- **It puts back only what that press changed.** Counts, questions and another tab's moves elsewhere all stay, and none of them shortens the way back. Nor does setting out for the puzzle that's already open.
+- **The game's rules come first.** A cross doesn't come back if a count has since taken its arc, or if another tab has put a flag of its color there. A flag doesn't come back if another tab has since flagged that valley, or planted the last of that color. The rest of the press is still taken back, and it takes one Undo even if nothing is left of it.
+- **The reveal ends it,** since a finished game stays finished. The button goes with Flag and Cross off.
+
 ## Limits
 
 - The guide chooses her stop one color at a time, so about one stop in sixty tells less than the best. Weighing both together would change what links and saved games open.
