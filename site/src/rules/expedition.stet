@@ -223,11 +223,17 @@ pub fn Expedition.toggle_crosses(edit self, reach: Int, color: Color) {
   }
 
   chosen = @crossable(reach, color)
-  if @has_crosses(chosen) {
-    @crosses.retain(cross => not chosen.has(cross))
-  } else {
-    @add_crosses(chosen)
+  if @has_crosses(chosen) { @remove_crosses(chosen) } else { @add_crosses(chosen) }
+}
+
+pub fn Expedition.remove_crosses(edit self, unwanted: [Cross]) {
+  claim identical(self, Expedition { ..old self, crosses: @crosses })
+  claim every it: Cross {
+    @crosses.has(it) == ((old @crosses).has(it) and (@is_over or not unwanted.has(it)))
   }
+
+  if @is_over { return }
+  @crosses.retain(cross => not unwanted.has(cross))
 }
 
 // Makes those of these crosses that the rules allow.
