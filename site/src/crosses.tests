@@ -1,14 +1,9 @@
-import test_tabs { BrowserTab, css, open_tab, wait }
-import ./playing { count, count_at, flag, pick, ranges_at, set_out, texts, valleys_with, win }
-
-with test_tabs
-
-fn cross_off(tab: BrowserTab, place: Str, color: Str) {
-  pick(tab, place)
-  tab.click("Cross off {color}")
+import test_tabs { css, open_tab, wait }
+import ./playing {
+  count, count_at, cross_off, crossed, flag, pick, ranges_at, set_out, texts, valleys_with, win,
 }
 
-fn crossed(tab: BrowserTab, color: Str) -> List<Text> { valleys_with(tab, ".arc.{color}.crossed") }
+with test_tabs
 
 test "crossing off acts on the arcs above a place, and rubs out only when all are crossed" {
   tab = open_tab("/")

@@ -11,6 +11,7 @@ import ./playback
 import ./rules/deal { Level }
 import ./rules/stones { Color }
 import ./rules/expedition { Expedition }
+import ./rules/history { History }
 import ./rules/sums { Sums }
 import ./saves
 
@@ -29,6 +30,10 @@ pub var trip = saved_trip()
 pub live sums = Sums(@trip.notebook)
 pub live findings = @trip.findings()
 pub live guides_stops = deal.guided_stops_once_over(@opening, @trip)
+
+// This tab's presses since it opened the puzzle. They aren't saved.
+var history = History()
+pub live can_undo = not @history.is_empty()
 
 // The reach that the panel describes.
 pub var selected = @land.glacier.foot()
@@ -96,6 +101,7 @@ pub fn set_out(next: Puzzle) {
   if next != @puzzle {
     saves.dismiss_loss()
     dismiss_broken_link()
+    @history = History()
   }
 
   before_a_move()
@@ -119,13 +125,20 @@ pub fn count_here() {
 
 pub fn toggle_flag(color: Color) {
   before_a_move()
-  @trip.toggle_flag(@selected, color)
+  @history.toggle_flag(edit @trip, @selected, color)
   save()
 }
 
 pub fn toggle_crosses(color: Color) {
   before_a_move()
-  @trip.toggle_crosses(@selected, color)
+  @history.toggle_crosses(edit @trip, @selected, color)
+  save()
+}
+
+pub fn undo() {
+  if not @can_undo { return }
+  before_a_move()
+  @selected = @history.undo(edit @trip) else return
   save()
 }
 

@@ -1,5 +1,5 @@
 import test_tabs { BrowserTab, css, open_blank_tab }
-import ./playing { count, count_at, flag, messages, pick, texts, valleys_with }
+import ./playing { count, count_at, cross_off, flag, messages, pick, texts, valleys_with }
 
 with test_tabs
 
@@ -70,4 +70,25 @@ test "on a phone, ranges, crosses and lines fit, and work by touch" {
   for part in ["html", ".place", ".cross-buttons .blue", ".kit"] {
     expect not tab.overflows_horizontally(css(part))
   }
+}
+
+test "Undo covers no words, and stays under the finger whichever place it selects" {
+  set_time_limit(120s)
+  tab = open_blank_tab()
+  (width, height) = each((320, 740), (375, 740), (1366, 800))
+  if width < 1366 { tab.add_touch_screen() }
+  tab.resize(width, height)
+  tab.visit("/")
+  flag(tab, "Vole", "red")
+  for place in ["Vole and Wolf", "The foot"] { cross_off(tab, place, "blue") }
+  pick(tab, "Jay")
+  button = tab.bounding_box("Undo")
+  for place in ["The foot", "Vole and Wolf", "Vole"] {
+    tab.tap("Undo")
+    expect texts(tab, ".place h2") == [place] and tab.bounding_box("Undo") == button
+    expect tab.bounding_boxes(css(".place hgroup > *")).all(words => not words.overlaps(button))
+  }
+
+  expect count(tab, ".pennant, .cross") == 0 and not tab.overflows_horizontally(css("html"))
+  expect shows_whole(tab, ".chart", F64(height)) and shows_whole(tab, ".undo", F64(height))
 }

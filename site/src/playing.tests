@@ -44,6 +44,15 @@ pub fn flag(tab: BrowserTab, valley: Str, color: Str) {
   tab.click("Flag {color}")
 }
 
+pub fn cross_off(tab: BrowserTab, place: Str, color: Str) {
+  pick(tab, place)
+  tab.click("Cross off {color}")
+}
+
+pub fn crossed(tab: BrowserTab, color: Str) -> List<Text> {
+  valleys_with(tab, ".arc.{color}.crossed")
+}
+
 pub fn plant_all(tab: BrowserTab) {
   flag(tab, "Yarrow", "blue")
   flag(tab, "Vole", "red")

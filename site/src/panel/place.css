@@ -1,4 +1,7 @@
-.place { outline: none }
+.place { position: relative; outline: none }
+/* In this corner it takes no room, and stays under the finger whichever place it selects. */
+.undo { position: absolute; top: 1.5rem; inset-inline-end: 1rem; translate: 0 -50% }
+:global(.playing) h2 { margin-inline-end: 5.25rem }
 .about { font-size: 0.875rem }
 :global(.playing) .about { min-height: 2lh }
 /* Under the map, the buttons come before the tray, so that they're in reach without scrolling. */

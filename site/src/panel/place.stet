@@ -24,6 +24,7 @@ pub view Place() {
       <Tray shares={findings.loads[@reach].shares()}/>
       <TrueLoad loads={findings.loads} reach={@reach}/>
     } else {
+      <UndoButton/>
       <Tray shares={@shares}/>
       <div class="outcome" aria-live="polite">
         if @shares is some(shares) {
@@ -49,6 +50,12 @@ fn describe(ice: Glacier, reach: Int) -> Text {
 
   valleys = ice.reaches[reach].end - ice.reaches[reach].first
   "Carries {total.with_commas()} stones a century, from {valleys} valleys."
+}
+
+view UndoButton() {
+  <button class="undo small" disabled={not game.can_undo} on.click={game.undo()}>
+    <Icon name={icons.undo_2}/>"Undo"
+  </button>
 }
 
 view CountButton() {

@@ -1,0 +1,186 @@
+import test_tabs { BrowserTab, css, open_tab, wait }
+import ./playing { count, count_at, cross_off, crossed, flag, pick, set_out, texts, valleys_with }
+
+with test_tabs
+
+const alder_to_crow: List<Text> = ["Alder", "Aster", "Bear", "Birch", "Cairn", "Crow"]
+
+// Presses the button, and returns the place that's then selected.
+fn undo(tab: BrowserTab) -> Text {
+  tab.click("Undo")
+  texts(tab, ".place h2")[0]
+}
+
+fn flagged(tab: BrowserTab, color: Str) -> List<Text> { valleys_with(tab, ".pennant.{color}") }
+
+// Each fan's place and shape, by valley and color.
+fn fans(tab: BrowserTab) -> List<(Text?, Text?)> {
+  var found = List<(Text?, Text?)>()
+  for color in ["blue", "red"] {
+    for valley in valleys_with(tab, ".arc.{color}") {
+      fan = css(".fan.{color}[data-valley={valley}]")
+      if tab.count(fan) == 0 { continue }
+      found.push((tab.attribute(fan, "transform"), tab.attribute(fan, "d")))
+    }
+  }
+
+  found
+}
+
+test "Undo takes back a stray Cross off, leaves the crosses before it, and selects its place" {
+  tab = open_tab("/")
+  expect tab.is_disabled("Undo")
+  cross_off(tab, "Alder to Crow", "blue")
+  expect crossed(tab, "blue") == alder_to_crow
+  cross_off(tab, "The foot", "blue")
+  expect crossed(tab, "blue").size == 30
+  pick(tab, "Jay")
+  expect undo(tab) == "The foot" and crossed(tab, "blue") == alder_to_crow
+  expect undo(tab) == "Alder to Crow" and count(tab, ".cross") == 0 and tab.is_disabled("Undo")
+}
+
+test "Undo brings back a flag that was replaced, and a cross that a flag rubbed out" {
+  tab = open_tab("/")
+  cross_off(tab, "Jay", "blue")
+  for color in ["blue", "red"] { flag(tab, "Jay", color) }
+  expect flagged(tab, "red") == ["Jay"] and count(tab, ".cross") == 0
+  expect texts(tab, ".fit") == ["Red fits every count."]
+
+  tab.click("Undo")
+  expect flagged(tab, "blue") == ["Jay"] and count(tab, ".cross, .fit") == 0
+  expect texts(tab, ".flags li") == ["Jay", "Blue?", "Red?"]
+  tab.click("Undo")
+  expect count(tab, ".pennant") == 0 and crossed(tab, "blue") == ["Jay"]
+}
+
+test "the flags' lines follow Undo" {
+  tab = open_tab("/")
+  for place in ["Lark to Yarrow", "Jay"] { count_at(tab, place) }
+  for valley in ["Jay", "Tarn", "Tarn", "Vole"] { flag(tab, valley, "blue") }
+  expect texts(tab, ".fit") == ["Blue fails at Lark to Yarrow."]
+  expect undo(tab) == "Vole" and undo(tab) == "Tarn" and flagged(tab, "blue") == ["Jay", "Tarn"]
+  expect texts(tab, ".stops strong, .fit") == ["8 stops left", "Blue fits every count."]
+}
+
+test "Undo is free, and leaves the guide's words and fans up" {
+  tab = open_tab("/")
+  flag(tab, "Tarn", "blue")
+  tab.click("Ask the guide")
+  shown = fans(tab)
+  expect undo(tab) == "Tarn" and count(tab, ".pennant") == 0
+  expect texts(tab, ".saying") == [
+    "Lark to Yarrow should tell us the most. Blue is about 72% likely there, and red is about 55% likely.",
+  ]
+  expect fans(tab) == shown and count(tab, ".fan") == shown.size > 0
+
+  for button in ["Reveal the outcrops", "Reveal anyway"] { tab.click(button) }
+  expect texts(tab, ".effort")[0].starts_with("You made 0 stops, and asked the guide once.")
+}
+
+test "Undo goes back past a count, which stays, and puts no cross where the arc has gone" {
+  tab = open_tab("/")
+  for _ in 0..2 { cross_off(tab, "Ibex to Kite", "blue") }
+  cross_off(tab, "Kite", "blue")
+  count_at(tab, "Kite")
+  expect undo(tab) == "Kite" and count(tab, ".cross") == 0
+  expect undo(tab) == "Ibex to Kite" and crossed(tab, "blue") == ["Ibex", "Jay"]
+  tab.reload()
+  expect crossed(tab, "blue") == ["Ibex", "Jay"] and texts(tab, ".stops strong") == ["9 stops left"]
+}
+
+test "what Undo does is saved and shared, but the presses are this tab's until it's reloaded" {
+  (tab, other) = (open_tab("/"), open_tab("/"))
+  flag(tab, "Vole", "red")
+  cross_off(tab, "The foot", "blue")
+  tab.click("Undo")
+  wait(1s)
+  for it in [tab, other] {
+    expect flagged(it, "red") == ["Vole"] and count(it, ".cross") == 0
+  }
+
+  expect tab.is_enabled("Undo") and other.is_disabled("Undo")
+  tab.reload()
+  expect flagged(tab, "red") == ["Vole"] and count(tab, ".cross") == 0 and tab.is_disabled("Undo")
+}
+
+test "setting out for the puzzle that's open keeps the presses, and another level drops them" {
+  tab = open_tab("/")
+  for valley in ["Jay", "Tarn"] { flag(tab, valley, "blue") }
+  set_out(tab, "9", "Trek")
+  expect undo(tab) == "Tarn" and flagged(tab, "blue") == ["Jay"]
+  set_out(tab, "9", "Stroll")
+  expect tab.is_disabled("Undo")
+}
+
+test "two tabs that play by turns each take back just their own presses" {
+  (one, other) = (open_tab("/"), open_tab("/"))
+  cross_off(one, "Alder to Crow", "blue")
+  cross_off(other, "Ibex to Kite", "blue")
+  flag(one, "Jay", "blue")
+  flag(other, "Vole", "red")
+  count_at(other, "Owl")
+  expect undo(one) == "Jay" and undo(one) == "Alder to Crow" and one.is_disabled("Undo")
+  wait(1s)
+  for tab in [one, other] {
+    expect crossed(tab, "blue") == ["Ibex", "Jay", "Kite"]
+    expect texts(tab, ".stops strong, .flags .planted") == ["9 stops left", "Vole"]
+  }
+
+  expect undo(other) == "Vole" and undo(other) == "Ibex to Kite"
+  wait(1s)
+  for tab in [one, other] { expect count(tab, ".pennant, .cross") == 0 }
+}
+
+// Makes some moves in another tab, which this one doesn't hear of.
+fn behind_its_back(tab: BrowserTab, steps: fn(BrowserTab)) {
+  other = open_tab("/", browser: "other")
+  other.store(:local, "journal", tab.stored(:local, "journal"))
+  other.reload()
+  steps(other)
+  tab.store(:local, "journal", other.stored(:local, "journal"), is_heard: false)
+  other.close()
+}
+
+test "moves that a tab missed aren't part of its next press, and aren't lost by its Undo" {
+  tab = open_tab("/")
+  behind_its_back(tab, other => cross_off(other, "Jay", "blue"))
+  cross_off(tab, "Ibex to Kite", "blue")
+  behind_its_back(tab, other => flag(other, "Vole", "red"))
+  tab.click("Undo")
+  tab.reload()
+  expect crossed(tab, "blue") == ["Jay"] and flagged(tab, "red") == ["Vole"]
+}
+
+test "Undo plants no flag that another tab has used, and the place's card says why" {
+  (tab, other) = (open_tab("/"), open_tab("/"))
+  for _ in 0..2 { flag(tab, "Wolf", "red") }
+  flag(other, "Vole", "red")
+  expect undo(tab) == "Wolf" and flagged(tab, "red") == ["Vole"]
+  expect tab.has_text(css(".stuck"), "No red flags left.")
+}
+
+test "a tab that missed the end of a game can't undo anything in it" {
+  tab = open_tab("/")
+  flag(tab, "Jay", "blue")
+  behind_its_back(tab, other => {
+    for button in ["Reveal the outcrops", "Reveal anyway"] { other.click(button) }
+  })
+
+  saved = tab.stored(:local, "journal")
+  tab.click("Undo")
+  expect texts(tab, "#verdict") == ["You found 1 of 3 outcrops"] and not tab.is_visible("Undo")
+  expect tab.stored(:local, "journal") == saved
+}
+
+test "an Undo that failed to save is saved by the next move, beside another tab's" {
+  tab = open_tab("/")
+  cross_off(tab, "Ibex to Kite", "blue")
+  flag(tab, "Jay", "blue")
+  tab.set_storage_full(true)
+  tab.click("Undo")
+  tab.set_storage_full(false)
+  cross_off(open_tab("/"), "Elk", "blue")
+  count_at(tab, "Yarrow")
+  tab.reload()
+  expect crossed(tab, "blue") == ["Elk", "Ibex", "Jay", "Kite"] and count(tab, ".pennant") == 0
+}
