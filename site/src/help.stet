@@ -77,6 +77,10 @@ view Pencil() {
       "outcrop there would give every count. If not, it names the first count that they can’t give "
       "along with those before it. Flags that fit may still be wrong."
     </li>
+    <li>
+      "Undo takes back your latest press of Flag or Cross off, and then the one before, as far back "
+      "as when you opened this puzzle in this tab. It can’t take back a count, and there’s no redo."
+    </li>
     <li>"None of this costs a stop, or counts as a question to the guide."</li>
   </ul>
 }

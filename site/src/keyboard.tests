@@ -61,7 +61,7 @@ test "on the map, the focus is on the selected place after any key" {
   tab.focus(css("#place-58"))
   for arrow in ["up", "left", "right", "down"] {
     for key in keys.commands.flat_map(command => [arrow, command.keys, "enter"]) {
-      tab.press(key)
+      tab.press(key.replace("mod", "ctrl"))
       expect tab.is_focused(css(".marker[aria-pressed=true]"))
     }
   }

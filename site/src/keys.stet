@@ -3,7 +3,7 @@ import widgets/shortcuts { Command }
 import ./game
 import ./rules/glacier { Glacier }
 
-pub type Order = count | flag_blue | flag_red | cross_blue | cross_red | ask_guide
+pub type Order = count | flag_blue | flag_red | cross_blue | cross_red | undo | ask_guide
 
 pub const commands: List<Command<Order>> = [
   Command { id: :count, label: "Count stones here", keys: "c" },
@@ -11,6 +11,7 @@ pub const commands: List<Command<Order>> = [
   Command { id: :flag_red, label: "Plant or take back a red flag", keys: "r" },
   Command { id: :cross_blue, label: "Cross off blue, or rub it out", keys: "shift+b" },
   Command { id: :cross_red, label: "Cross off red, or rub it out", keys: "shift+r" },
+  Command { id: :undo, label: "Undo a press of Flag or Cross off", keys: "mod+z" },
   Command { id: :ask_guide, label: "Ask the guide", keys: "g" },
 ]
 
@@ -25,10 +26,11 @@ pub fn hear_shortcut(key: KeyEvent) {
     :flag_red => game.toggle_flag(:red)
     :cross_blue => game.toggle_crosses(:blue)
     :cross_red => game.toggle_crosses(:red)
+    :undo => game.undo()
     :ask_guide => game.ask_guide()
   }
 
-  // The guide selects her stop, and on the map the focus keeps up with the selection.
+  // The guide and Undo each select a place, and on the map the focus keeps up with the selection.
   if not Window.find(".marker:focus", "id").is_empty() { Window.focus("place-{game.selected}") }
 }
 

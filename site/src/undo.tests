@@ -1,5 +1,7 @@
 import test_tabs { BrowserTab, css, open_tab, wait }
-import ./playing { count, count_at, cross_off, crossed, flag, pick, set_out, texts, valleys_with }
+import ./playing {
+  count, count_at, cross_off, crossed, flag, pick, set_out, texts, valleys_with, win,
+}
 
 with test_tabs
 
@@ -183,4 +185,112 @@ test "an Undo that failed to save is saved by the next move, beside another tab'
   count_at(tab, "Yarrow")
   tab.reload()
   expect crossed(tab, "blue") == ["Elk", "Ibex", "Jay", "Kite"] and count(tab, ".pennant") == 0
+}
+
+test "the key brings back crosses that were rubbed out, once for each time that it's pressed" {
+  tab = open_tab("/")
+  key = each("ctrl+z", "meta+z")
+  for place in ["Alder to Crow", "The foot", "The foot"] { cross_off(tab, place, "blue") }
+  for other in ["z", "ctrl+shift+z", "ctrl+y"] { tab.press(other) }
+  expect count(tab, ".cross") == 0
+  tab.press(key)
+  expect crossed(tab, "blue").size == 30
+  tab.press(key)
+  expect crossed(tab, "blue") == alder_to_crow
+  flag(tab, "Jay", "blue")
+  for _ in 0..2 { tab.press(key) }
+  expect count(tab, ".pennant, .cross") == 0
+}
+
+test "a key that changed nothing isn't a press to take back" {
+  tab = open_tab("/")
+  for valley in ["Jay", "Tarn"] { flag(tab, valley, "blue") }
+  for (place, key) in [("Wolf", "b"), ("The foot", "r"), ("Kite", "shift+r")] {
+    pick(tab, place)
+    tab.press(key)
+  }
+
+  tab.click("How to play")
+  expect tab.has_text(css("dialog"), "Undo takes back your latest press of Flag or Cross off")
+  tab.press("ctrl+z")
+  tab.click("Back to the ice")
+  expect flagged(tab, "blue") == ["Jay", "Tarn"]
+  expect undo(tab) == "Tarn" and flagged(tab, "blue") == ["Jay"]
+}
+
+test "presses by key are taken back too, and on the map the focus follows" {
+  tab = open_tab("/")
+  tab.focus(css("#place-58"))
+  for key in ["shift+b", "up", "right", "b", "left", "ctrl+z"] { tab.press(key) }
+  expect texts(tab, ".place h2") == ["Zephyr"] and tab.is_focused(css("#place-29"))
+  expect count(tab, ".pennant") == 0 and crossed(tab, "blue").size == 30
+  tab.press("ctrl+z")
+  expect count(tab, ".cross") == 0 and tab.is_focused(css("#place-58"))
+}
+
+test "after setting out for another puzzle, there's nothing to take back in either" {
+  tab = open_tab("/")
+  flag(tab, "Jay", "blue")
+  for number in ["12", "9"] {
+    set_out(tab, number, "Trek")
+    shown = (tab.screen(), tab.stored(:local, "journal"))
+    tab.press("ctrl+z")
+    expect tab.is_disabled("Undo") and (tab.screen(), tab.stored(:local, "journal")) == shown
+  }
+
+  expect flagged(tab, "blue") == ["Jay"]
+}
+
+test "the key undoes nothing once the game is over" {
+  tab = open_tab("/")
+  win(tab)
+  tab.press("ctrl+z")
+  expect texts(tab, "#verdict, .place h2") == ["You found every outcrop!", "The foot"]
+}
+
+// This takes a test to Chromium, where the focus is the real one.
+fn click_at(tab: BrowserTab, target: Str, offset: F64) {
+  tab.point_at(target, offset, offset)
+  tab.pointer_down()
+  tab.pointer_up()
+}
+
+test "the key undoes nothing under any dialog, even after a click on its words or behind it" {
+  set_time_limit(120s)
+  tab = open_tab("/")
+  flag(tab, "Jay", "blue")
+  for button in ["How to play", "New glacier", "Reveal the outcrops"] {
+    tab.click(button)
+    tab.press("ctrl+z")
+    click_at(tab, css("dialog h2"), 2.0)
+    tab.press("ctrl+z")
+
+    // A click behind the question doesn't close it, as it does the others.
+    if button == "Reveal the outcrops" {
+      click_at(tab, css("dialog"), -20.0)
+      tab.press("ctrl+z")
+    }
+
+    expect count(tab, "dialog") == 1
+    tab.press("escape")
+    expect count(tab, "dialog") == 0 and flagged(tab, "blue") == ["Jay"]
+  }
+
+  tab.press("ctrl+z")
+  expect flagged(tab, "blue") == []
+}
+
+test "the keys still work after Undo has disabled or removed the button that had the focus" {
+  set_time_limit(120s)
+  tab = open_tab("/")
+  cross_off(tab, "The foot", "blue")
+  flag(tab, "Jay", "blue")
+  for _ in 0..2 { tab.press("ctrl+z") }
+  tab.press("shift+r")
+  expect count(tab, ".pennant, .cross.blue") == 0 and count(tab, ".cross.red") > 0
+
+  click_at(tab, "Undo", 5.0)
+  expect tab.is_disabled("Undo")
+  tab.press("shift+b")
+  expect crossed(tab, "blue").size == 30
 }
