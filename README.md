@@ -20,7 +20,7 @@ It's written in Stet, whose pages are experimental. It has only been tried in Ch
 None of these costs a stop or counts as a question. Ranges and crosses go at the reveal, as the arcs do.
 
 - **Ranges.** A junction or the foot shows the fewest and most stones of each color that could pass it. That takes each color by itself, and uses just three facts: each count's range, that loads add up, and that a valley sheds from none to 80% of its stones in a color. A valley lists which of none and its three yields are in its range, and loses its arc just when only none is left.
-- **Crosses.** "Cross off" acts on the valleys at or above a place that have that color's arc and no flag of that color. If they're all crossed, it rubs their crosses out. A cross goes for good when its arc does, or when a flag of its color is planted there. Crosses are guesses, and change nothing else. The keys are Shift+B and Shift+R. Crosses are saved and shared between tabs as flags are, and are fixed once the game is over.
+- **Crosses.** "Cross off" acts on the valleys at or above a place that have that color's arc and no flag of that color. If they're all crossed, it rubs their crosses out. A cross goes for good when its arc does. A flag of its color rubs it out too, and only Undo brings it back, not taking the flag back by its own button. Crosses are guesses, and change nothing else. The keys are Shift+B and Shift+R. Crosses are saved and shared between tabs as flags are, and are fixed once the game is over.
 - **Checking flags.** While all of a color's flags are planted, a line says whether some sizes of outcrop there would give every count. If not, it names the first count that none would give together with those before it. The verdict has a line for each such color that has a miss.
 
 ## Undo
@@ -52,6 +52,7 @@ These hold for every glacier and every way to place outcrops on it, in any call 
 - **A flag's line is right.** There's one just when all of a color's flags are planted. If it says that they fit, some sizes give every count. If it names a count, some sizes give those before it, and none give it too. Flags on just a color's real outcrops always fit. Putting that in words, and choosing the verdict's lines, is only tested.
 - **Ranges, arcs and lines don't look at the outcrops.** Two games with the same notebook and flags get the same ones, whatever is crossed off.
 - **Crosses are only notes.** Crossing off changes nothing in a game but the crosses, and neither the guide nor the score depends on them. It crosses, or rubs out, just the valleys given above. A cross is always on an arc with no flag of its color. A count removes just those whose arcs go, and a flag just its own. Saving them and sharing them between tabs is only tested.
+- **Undo puts back what a press changed.** A press of Flag or Cross off is remembered just when it changed something, and Undo takes just the latest and gives its place. Followed at once by Undo, such a press leaves every flag and cross as it was. Whatever came between, Undo changes no count or stop, loses no flag or cross that the press had no part in (but for a cross under the flag that comes back), and puts back all that the rules above allow. It does nothing once the game is over. That a whole run of presses, counts and Undos ends as if the undone presses had never been made is only tested, against a slow model.
 - **The game is fair.** A deal has its level's outcrops and stops, and no flags. The foot is counted for free, and any other place costs one stop, once. No move shifts an outcrop, adds a stop or rubs out a count. You can't count more often than you have stops, or plant more flags of a color than it has outcrops. The score is the number of outcrops with a flag of their own color, and the game's findings are given out only when it's over. That nothing else in expedition.stet gives them away rests on reading it.
 - **The same question counts once.** Asking the guide again with no stop spent adds nothing. A game's first question counts, and its second does if a stop came between. A save of a game doesn't forget when she was last asked in it. That each later question counts after a stop, and that the page carries this through reloads, visits and other tabs, is only tested.
 - **A finished game stays finished.** No move changes it. The journal never saves other moves over it, and it opens finished, for as long as it's among the latest twenty that have a move in them. Nor does a save rub out a count of a game in play. That the page saves each move, takes up another tab's, and reopens a game with its counts and flags, is only tested.
@@ -79,6 +80,7 @@ These hold for every glacier and every way to place outcrops on it, in any call 
 - Only a saved game that can't be read is lost, and the page says how many were. The next save leaves them out, and keeps the damaged text under `journal.replaced` if there's room. A text of which nothing can be made out goes under `journal.unread`, and saves fail until there's room for that. If the text is no longer JSON, each game that's still whole is picked out of it, and the number lost may be too low.
 - A game that an earlier version saved keeps its number of questions, and its next one counts. The number stops at 2^56, the most that can be saved.
 - A broken link opens its glacier's trek if only its level is wrong, and otherwise the latest game. The page says which puzzle that is. That message and the one about lost games stay until they're dismissed or the puzzle changes, and cover nothing.
+- Undo's button and key, the place that it selects, the guide's words staying up, saving and sharing what it does, and forgetting the presses at a reload or another puzzle. Its button stays in one spot whichever place it selects, on a phone too.
 - At 1366 by 800 the selected place's card shows whole, in play and afterward, and the map stays in view down to the notebook's last line.
 - A crossed arc is dotted and has an ×, and a valley's description tells a screen reader whether each color is open, crossed off or ruled out. The flags' lines are status messages. No real screen reader has been tried.
 - All else that the page shows and does: its figures, tray, tags, notebook, keys, zoom, saving, links and phone layout.
@@ -94,11 +96,11 @@ These hold for every glacier and every way to place outcrops on it, in any call 
 
 | In site/src | |
 |-|-|
-| rules/ | Stones, loads, one game, the sums, the check of flags, the guide, the count of questions and the descent, with the claims. It has no vars or views. explanations.stet and truth.stet are only for proofs. |
+| rules/ | Stones, loads, one game, the sums, the check of flags, the presses to undo, the guide, the count of questions and the descent, with the claims. It has no vars or views. explanations.stet and truth.stet are only for proofs. |
 | land/ | Plain functions that grow a glacier's map, its lanes of ice and its mountains. |
 | briefing.stet | The guide's words, fans and beacon, as plain values. |
 | game.stet, playback.stet, link.stet | The page's state, and the puzzle that an address names. |
 | journal.stet, reading.stet, backlog.stet, saves.stet | What's saved, how it's read, what's waiting for room, and the browser's storage. |
 | map/, panel/ and the rest | The views. |
 
-It uses Stet's look, zoomable, data_table, dialog, toasts, shortcuts and icons. It leaves out tooltips, since hovering over a place already tints the ice above it, and a tip would cover that. The messages about lost games and broken links aren't toasts, which would cover buttons or the map on a phone, and can't be taken down when the puzzle changes.
+It uses Stet's look, zoomable, data_table, dialog, toasts, shortcuts and icons. It leaves out tooltips, since hovering over a place already tints the ice above it, and a tip would cover that. It leaves out extra/undo, which brings back a whole earlier value, and so would take later counts and another tab's moves with it. The messages about lost games and broken links aren't toasts, which would cover buttons or the map on a phone, and can't be taken down when the puzzle changes.
