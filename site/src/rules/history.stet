@@ -25,7 +25,7 @@ pub fn History.toggle_flag(edit self, edit trip: Expedition, valley: Int, color:
   claim if have_same_marks(trip, old trip) {
     @presses == old @presses
   } else {
-    follows(self, old self, valley)
+    follows(self, old self, valley) and records(self, old trip, trip)
   }
 
   if not trip.can_toggle_flag(valley, color) { return }
@@ -40,7 +40,7 @@ pub fn History.toggle_crosses(edit self, edit trip: Expedition, reach: Int, colo
   claim if have_same_marks(trip, old trip) {
     @presses == old @presses
   } else {
-    follows(self, old self, reach)
+    follows(self, old self, reach) and records(self, old trip, trip)
   }
 
   if trip.crossable(reach, color).is_empty() { return }
@@ -134,6 +134,17 @@ spec fn follows(later: History, earlier: History, place: Int) -> Bool {
   later.presses.last() is some(press)
     and press.place == place
     and later.presses == earlier.presses + [press]
+}
+
+// Whether the latest press holds just what differs between two games.
+spec fn records(history: History, before: Expedition, after: Expedition) -> Bool {
+  press = history.presses.last() else return false
+  flags = (before.flags.get(press.place) else none, after.flags.get(press.place) else none)
+  ((press.lifted, press.planted) == if before.flags == after.flags { (none, none) } else { flags })
+    and every it: Cross {
+      press.crossed.has(it) == (after.crosses.has(it) and not before.crosses.has(it))
+        and press.rubbed_out.has(it) == (before.crosses.has(it) and not after.crosses.has(it))
+    }
 }
 
 spec fn have_same_marks(one: Expedition, other: Expedition) -> Bool {
