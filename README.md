@@ -40,24 +40,26 @@ Undo, or Ctrl+Z (⌘Z on a Mac), takes back the latest press of Flag or Cross of
 
 ### Proved
 
-These hold for every glacier and every way to place outcrops on it, in any call that returns. No proof says that a call won't panic, or what a view draws.
+These hold for every glacier and every way to place outcrops on it. No proof says that the page won't hang or panic.
+
+The proofs are of the game's rules, and **the page around them is only tested**: that each button and key makes the right move at the right place, that the words and the map show what the rules worked out, and that games are saved, reopened and shared between tabs. REVIEWS.md has the faults that have been seen there.
 
 - **Loads add up.** Below a junction, the whole-number load of blue, of red and of plain is the sum of the two that enter it. A place's total is the sum of what its valleys shed, wherever the outcrops are.
-- **Stones travel only downstream.** A color is at a place just when an outcrop of that color is upstream of it. In the descent, a boulder's distance down its lane never shrinks as time goes on, within a step of the lane or between steps. Laying the lane on the map, and the boulder on the lane, is only tested.
-- **The guide doesn't look at the outcrops.** On one map, two games in play with the same notebook and stops get the same words, fans and beacon. A notebook holds just the glacier's shape and supplies, how many outcrops there are, and the counts so far. She never suggests a place that has been counted. Copying her words, fans and beacon onto the page is only tested.
-- **The guide considers just the answers that fit.** Each would give every count, none that would is left out, and the true one is always among them. When she has no more stops to suggest, her answer is the true one.
-- **Her last guess could be true, and is her likeliest.** It would give every count, and has no valley in both colors. No other answer that she lists has more ways to grade its outcrops. That she lists each answer and each way only once is only tested.
-- **Counts are true.** Blue and red are the real shares, rounded up to a whole percent, so a trace is never missed or made up. The range of stones for a share is just those that would round to it. A count with none of a color rules out every valley above it, and the counts never rule out the valley that a color really comes from.
-- **The sums never rule out the truth.** Each place's real load is in its range, and an outcrop's valley keeps its arc and lists its yield. A valley lists just those of none and its yields that are in its range, and has an arc just when it lists a yield. A count with none of a color takes that arc from every valley above it. That a range is no wider than the three facts allow is only tested.
-- **A flag's line is right.** There's one just when all of a color's flags are planted. If it says that they fit, some sizes give every count. If it names a count, some sizes give those before it, and none give it too. Flags on just a color's real outcrops always fit. Putting that in words, and choosing the verdict's lines, is only tested.
-- **Ranges, arcs and lines don't look at the outcrops.** Two games with the same notebook and flags get the same ones, whatever is crossed off.
-- **Crosses are only notes.** Crossing off changes nothing in a game but the crosses, and neither the guide nor the score depends on them. It crosses, or rubs out, just the valleys given above. A cross is always on an arc with no flag of its color. A count removes just those whose arcs go, and a flag just its own. Saving them and sharing them between tabs is only tested.
-- **Undo puts back what a press changed.** A press of Flag or Cross off is remembered just when it changed something, and Undo takes just the latest and gives its place. Followed at once by Undo, such a press leaves every flag and cross as it was. Whatever came between, Undo changes no count or stop, loses no flag or cross that the press had no part in (but for a cross under the flag that comes back), and puts back all that the rules above allow. It does nothing once the game is over. That a whole run of presses, counts and Undos ends as if the undone presses had never been made is only tested, against a slow model.
-- **The game is fair.** A deal has its level's outcrops and stops, and no flags. The foot is counted for free, and any other place costs one stop, once. No move shifts an outcrop, adds a stop or rubs out a count. You can't count more often than you have stops, or plant more flags of a color than it has outcrops. The score is the number of outcrops with a flag of their own color, and the game's findings are given out only when it's over. That nothing else in expedition.stet gives them away rests on reading it.
-- **The same question counts once.** Asking the guide again with no stop spent adds nothing. A game's first question counts, and its second does if a stop came between. A save of a game doesn't forget when she was last asked in it. That each later question counts after a stop, and that the page carries this through reloads, visits and other tabs, is only tested.
-- **A finished game stays finished.** No move changes it. The journal never saves other moves over it, and it opens finished, for as long as it's among the latest twenty that have a move in them. Nor does a save rub out a count of a game in play. That the page saves each move, takes up another tab's, and reopens a game with its counts and flags, is only tested.
-- **A damaged game takes no other with it.** While the journal is a JSON list of games, each one that can be read comes out of it unchanged, whatever the others hold. Picking games out of a text that's no longer JSON, and opening them on the page, is only tested.
-- **A broken link doesn't pass for a good one.** A link that isn't called broken is bare, or stands for just the glacier and level that it gives, in any capitals, with the trek if it gives no level. Each puzzle's own number and level make a good link to it. Taking those from the address, opening the puzzle and showing the message are only tested.
+- **Stones travel only downstream.** A color is at a place just when an outcrop of that color is upstream of it. In the descent, a boulder never moves back along its path.
+- **Counts are true.** Blue and red are the real shares, rounded up to a whole percent, so a trace is never missed or made up. The range of stones for a share is just those that would round to it.
+- **The guide doesn't look at the outcrops.** Two games in play on the same map and level, with the same counts in the same order, get the same advice. She never suggests a place that has been counted.
+- **The guide considers just the answers that fit.** Each would give every count, and none that would is left out, so the true one is always among them. Once she's down to one answer, it's the true one.
+- **If your stops run out first, her guess could be true, and is her likeliest.** It would give every count, and has no valley in both colors. No answer on her list fits the counts with more choices of outcrop size. That her list has no repeats is only tested.
+- **The sums never rule out the truth.** Each place's real load is in its range, and an outcrop's valley keeps its arc and lists its yield. A valley lists just the amounts in its range that it could shed, and has an arc just when one of them is more than none. A count with none of a color takes that arc from every valley above it. That a range is as narrow as it could be is only tested.
+- **A flag's line is right.** There's one just when all of a color's flags are planted. If it says that they fit, some sizes of outcrop there give every count. If it names a count, that's the first that no sizes give along with those before it. Flags on just a color's real outcrops always fit.
+- **Ranges, arcs and lines don't look at the outcrops.** Two games on the same map and level, with the same counts and flags, get the same ones, whatever is crossed off.
+- **Crosses are only notes.** Crossing off changes nothing but the crosses of the valleys that "Crosses" above describes, and neither the guide nor the score depends on them. A cross is always on an arc with no flag of its color. A count removes just the crosses whose arcs go, and a flag just its own valley's cross of that color.
+- **Undo puts back what a press changed.** It takes the latest press that changed something, and does nothing once the game is over. Straight after a press, it leaves every flag and cross as it was before. Later on, it still changes no count or stop, and keeps the flags and crosses that the press had no part in, except a cross under a flag that comes back. That a later Undo puts back all that it should is only tested.
+- **The game is fair.** A game starts with its level's outcrops and stops, and no flags. The foot is counted for free, and any other place costs one stop, once. No move shifts an outcrop, adds a stop or rubs out a count. You can't count more often than you have stops, or plant more flags of a color than it has outcrops. The score is the number of outcrops with a flag of their own color. The answer is handed to the page only when the game is over, though that nothing else gives it away rests on reading expedition.stet.
+- **The same question counts once.** Asking the guide again with no stop spent adds nothing, and saving doesn't forget when she was last asked. A game's first question counts, and its second does if a stop came between. That each later one counts after a stop is only tested.
+- **A finished game stays finished.** No move changes it. For as long as it's kept, no save replaces its moves, and it opens finished. Nor does a save rub out a count of a game that's kept, unless two tabs' saves cross (see "Limits"). The latest twenty games with a move in them are kept, but telling which games have a move is only tested.
+- **A damaged game takes no other with it.** While the saved text is still a JSON list of games, each one that can be read comes out of it unchanged, whatever the others hold. This doesn't cover damage to the list itself, or say that damage is always noticed.
+- **A broken link doesn't pass for a good one.** A link that isn't called broken either gives no glacier and no level, or stands for just the glacier and level that it gives. Capitals don't matter, and no level means the trek. Each puzzle's own number and level make a good link to it.
 
 ### Checked by the compiler
 
