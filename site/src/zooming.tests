@@ -1,5 +1,5 @@
-import test_tabs { BrowserTab, css, open_tab, wait }
-import ./playing { texts }
+import test_tabs { BoundingBox, BrowserTab, css, open_blank_tab, open_tab, wait }
+import ./playing { flag, spot_of, texts, valleys_with }
 
 with test_tabs
 
@@ -10,11 +10,39 @@ fn zoomed_in(times: Int) -> BrowserTab {
   tab
 }
 
+fn on_touch_screen(width: Int, height: Int, glacier: Int = 9) -> BrowserTab {
+  tab = open_blank_tab()
+  tab.add_touch_screen()
+  tab.set_reduced_motion(true)
+  tab.resize(width, height)
+  tab.visit("/?glacier={glacier}&level=trek")
+  tab
+}
+
+fn is_within(part: BoundingBox, whole: BoundingBox) -> Bool {
+  whole.x <= part.x <= whole.x + whole.width - part.width
+    and whole.y <= part.y <= whole.y + whole.height - part.height
+}
+
+// Whether its whole circle is in the map's frame, and under no button.
 fn shows_the_selection(tab: BrowserTab) -> Bool {
-  frame = tab.bounding_box(css(".chart"))
-  place = tab.bounding_box(css(".marker[aria-pressed=true] .ring"))
-  frame.x <= place.x <= frame.x + frame.width - place.width
-    and frame.y <= place.y <= frame.y + frame.height - place.height
+  place = tab.bounding_box(css(".marker[aria-pressed=true] .target"))
+  is_within(place, tab.bounding_box(css(".zoomable-frame")))
+    and not place.overlaps(tab.bounding_box(css(".zoomable-buttons")))
+}
+
+// `tap` would look round for a part of the circle that nothing covers.
+fn tap_middle(tab: BrowserTab, place: Str) {
+  spot = spot_of(tab, place).words().list().filter_map(word => word.to_float())
+  tab.finger_down(css(".play"), spot[0], spot[1])
+  tab.finger_up()
+}
+
+// How many times as wide as its frame the map is drawn.
+fn scale(tab: BrowserTab) -> F64 {
+  (tab.bounding_box(css(".play")).width / tab.bounding_box(css(".zoomable-frame")).width).round_to(
+    2
+  )
 }
 
 test "the arrows don't walk out of a zoomed map" {
@@ -46,4 +74,34 @@ test "the map can be moved off the selected place, and Tab brings it back" {
   expect not shows_the_selection(tab)
   tab.press_in(css(".zoomable-frame"), "tab")
   expect tab.is_focused(css("#place-58")) and shows_the_selection(tab)
+}
+
+test "on a phone, a tap selects a valley in the map's corner, and the zoom buttons work" {
+  set_time_limit(120s)
+  (glacier, width) = each((897, 375), (22, 375), (97, 375), (182, 375), (897, 320), (897, 390))
+  tab = on_touch_screen(width, 740, glacier: glacier)
+  for place in ["Jay", "Zephyr"] { tap_middle(tab, place) }
+  tab.tap("Flag blue")
+  expect texts(tab, ".place h2") == ["Zephyr"] and valleys_with(tab, ".pennant") == ["Zephyr"]
+
+  scales = ["Zoom in", "Zoom in", "Zoom out", "Show all"].map(button => {
+    tab.tap(button)
+    scale(tab)
+  })
+
+  expect scales == [2.0, 4.0, 2.0, 1.0]
+}
+
+test "on a phone, a zoomed map brings Undo's place and the guide's up clear of the buttons" {
+  set_time_limit(120s)
+  (width, height) = each((375, 740), (390, 844))
+  tab = on_touch_screen(width, height)
+  flag(tab, "Elk", "red")
+  flag(tab, "Yarrow", "blue")
+  tab.tap("Zoom in")
+  for (button, place) in [("Undo", "Yarrow"), ("Ask the guide", "Lark to Yarrow")] {
+    tab.tap("Red flag in Elk")
+    tab.tap(button)
+    expect texts(tab, ".place h2") == [place] and shows_the_selection(tab)
+  }
 }
