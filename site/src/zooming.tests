@@ -105,3 +105,35 @@ test "on a phone, a zoomed map brings Undo's place and the guide's up clear of t
     expect texts(tab, ".place h2") == [place] and shows_the_selection(tab)
   }
 }
+
+// Each side of each width at which the layout changes, and windows that are short or wide.
+const windows: List<(Int, Int)> = [
+  (320, 568), (320, 740), (575, 740), (576, 740), (844, 390), (895, 1200), (896, 1200),
+  (1024, 500), (1366, 650), (1366, 800), (2560, 1440),
+]
+
+// No glacier, zoom or drag can put a place under a button that's outside the frame.
+test "in any window, the map's frame has no button over it" {
+  set_time_limit(120s)
+  tab = on_touch_screen(320, 740)
+  for (width, height) in windows {
+    tab.resize(width, height)
+    frame = tab.bounding_box(css(".zoomable-frame"))
+    expect tab.bounding_boxes(css("button")).all(button => not button.overlaps(frame))
+    expect tab.bounding_boxes(css(".target")).all(place => is_within(place, frame))
+    expect not tab.overflows_horizontally(css("html"))
+  }
+}
+
+test "every place comes into plain view when it's selected, from whichever side" {
+  set_time_limit(120s)
+  (width, times) = each((320, 1), (375, 2), (1366, 1))
+  tab = on_touch_screen(width, 800, glacier: 897)
+  for _ in 0..times { tab.tap("Zoom in") }
+
+  // A stride of 23 goes through all 59, and jumps about the map.
+  for step in 0..59 {
+    tab.fire_event(css("#place-{step * 23 % 59}"), "click")
+    expect shows_the_selection(tab)
+  }
+}
