@@ -38,6 +38,16 @@ fn tap_middle(tab: BrowserTab, place: Str) {
   tab.finger_up()
 }
 
+// Pulls the map down by most of its frame, to look higher up the glacier.
+fn drag_away(tab: BrowserTab) {
+  frame = tab.bounding_box(css(".zoomable-frame"))
+  tab.point_at(css(".zoomable-frame"), frame.width / 2.0, frame.height * 0.1)
+  tab.pointer_down()
+  tab.point_at(css(".zoomable-frame"), frame.width / 2.0, frame.height * 0.9)
+  tab.pointer_up()
+  wait(1s)
+}
+
 // How many times as wide as its frame the map is drawn.
 fn scale(tab: BrowserTab) -> F64 {
   (tab.bounding_box(css(".play")).width / tab.bounding_box(css(".zoomable-frame")).width).round_to(
@@ -136,4 +146,24 @@ test "every place comes into plain view when it's selected, from whichever side"
     tab.fire_event(css("#place-{step * 23 % 59}"), "click")
     expect shows_the_selection(tab)
   }
+}
+
+test "a flag in the kit and Undo show a place that's selected already, and a drag leaves it" {
+  set_time_limit(120s)
+  tab = on_touch_screen(1366, 800)
+  flag(tab, "Alder", "blue")
+  for button in ["Zoom in", "Zoom in", "Blue flag in Alder"] { tab.click(button) }
+  expect shows_the_selection(tab)
+  drag_away(tab)
+  expect texts(tab, ".place h2") == ["Alder"] and not shows_the_selection(tab)
+  tab.click("Undo")
+  expect texts(tab, ".place h2") == ["Alder"] and shows_the_selection(tab)
+  expect valleys_with(tab, ".pennant") == [] and scale(tab) == 4.0
+}
+
+test "the selected place's name in the notebook shows it" {
+  set_time_limit(120s)
+  tab = zoomed_in(2)
+  tab.click("Go to The foot")
+  expect shows_the_selection(tab)
 }
