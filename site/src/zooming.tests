@@ -1,5 +1,5 @@
 import test_tabs { BoundingBox, BrowserTab, css, open_blank_tab, open_tab, wait }
-import ./playing { flag, spot_of, texts, valleys_with }
+import ./playing { flag, set_out, spot_of, texts, valleys_with }
 
 with test_tabs
 
@@ -166,4 +166,52 @@ test "the selected place's name in the notebook shows it" {
   tab = zoomed_in(2)
   tab.click("Go to The foot")
   expect shows_the_selection(tab)
+}
+
+test "each way to a place shows it, selected already or not, and leaves the map free to move" {
+  set_time_limit(120s)
+  tab = zoomed_in(2)
+
+  // That's four presses to undo, and one that leaves a flag for the kit.
+  for _ in 0..5 { flag(tab, "Alder", "blue") }
+  ways = [
+    ("Undo", "Alder"),
+    ("ctrl+z", "Alder"),
+    ("Blue flag in Alder", "Alder"),
+    ("Ask the guide", "Lark to Yarrow"),
+    ("g", "Lark to Yarrow"),
+    ("Go to The foot", "The foot"),
+    ("set out", "The foot"),
+    ("reveal", "The foot"),
+    ("Yarrow in the verdict", "Yarrow"),
+  ]
+
+  for (way, place) in ways {
+    for _ in 0..if way == "reveal" { 1 } else { 2 } {
+      match way {
+        "ctrl+z" | "g" => tab.press(way)
+        "set out" => set_out(tab, "9", "Trek")
+        "reveal" => for button in ["Reveal the outcrops", "Reveal anyway"] { tab.click(button) }
+        "Yarrow in the verdict" => tab.click(css(".sources .link", text: "Yarrow"))
+        else => tab.click(way)
+      }
+
+      expect texts(tab, ".place h2") == [place] and shows_the_selection(tab) and scale(tab) == 4.0
+      drag_away(tab)
+      expect not shows_the_selection(tab)
+    }
+  }
+}
+
+test "the selected place can be dragged out of view by its own circle" {
+  set_time_limit(120s)
+  tab = zoomed_in(2)
+  tab.click("Go to The foot")
+  tab.hover(css("#place-58"))
+  tab.pointer_down()
+  frame = tab.bounding_box(css(".zoomable-frame"))
+  tab.point_at(css(".zoomable-frame"), frame.width / 2.0, frame.height)
+  tab.pointer_up()
+  wait(1s)
+  expect not shows_the_selection(tab)
 }
