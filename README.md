@@ -34,6 +34,7 @@ Undo, or Ctrl+Z (⌘Z on a Mac), takes back the latest press of Flag or Cross of
 ## Limits
 
 - The guide chooses her stop one color at a time, so about one stop in sixty tells less than the best. Weighing both together would change what links and saved games open.
+- The map moves to a place, but the page doesn't scroll to the map, which would take Undo or the guide's words from under the finger. So where the map doesn't stay on the screen, as on a short phone or one on its side, you may have to scroll back to it.
 - All games are saved under one key, and browsers don't lock it. Two saves that cross may lose a move of a flag or a cross, or the last move of a tab that closes just then.
 
 ## The rules that it keeps
@@ -83,7 +84,7 @@ The proofs are of the game's rules, and **the page around them is only tested**:
 - A game that an earlier version saved keeps its number of questions, and its next one counts. The number stops at 2^56, the most that can be saved.
 - A broken link opens its glacier's trek if only its level is wrong, and otherwise the latest game. The page says which puzzle that is. That message and the one about lost games stay until they're dismissed or the puzzle changes, and cover nothing.
 - Undo's button and key, the place that it selects, the guide's words staying up, saving and sharing what it does, and forgetting the presses at a reload or another puzzle. Its button stays in one spot whichever place it selects, on a phone too.
-- The zoom buttons are beside the map or under it, never over it, in eleven windows from 320 pixels wide up. A zoomed map brings the whole circle of a place that's selected into its frame.
+- The zoom buttons are beside the map or under it, never over it, in eleven windows from 320 pixels wide up. A zoomed map brings the whole circle of a place into its frame each time that the place is selected, even if it was already, and can then be dragged or zoomed away.
 - At 1366 by 800 the selected place's card shows whole, in play and afterward, and the map stays in view down to the notebook's last line.
 - A crossed arc is dotted and has an ×, and a valley's description tells a screen reader whether each color is open, crossed off or ruled out. The flags' lines are status messages. No real screen reader has been tried.
 - All else that the page shows and does: its figures, tray, tags, notebook, keys, zoom, saving, links and phone layout.

@@ -35,8 +35,10 @@ pub live guides_stops = deal.guided_stops_once_over(@opening, @trip)
 var history = History()
 pub live can_undo = not @history.is_empty()
 
-// The reach that the panel describes.
+// The reach that the panel describes. The map goes to it each time that it's selected, so that's
+// only ever done by `select`.
 pub var selected = @land.glacier.foot()
+pub var times_selected = 0
 
 // What the guide has said about the notebook as it now stands, if she's been asked.
 pub var briefing: Briefing? = none
@@ -106,14 +108,17 @@ pub fn set_out(next: Puzzle) {
 
   before_a_move()
   @puzzle = next
-  @selected = @land.glacier.foot()
+  select(@land.glacier.foot())
   resume()
   save()
 }
 
 pub fn go_to_next() { set_out(Puzzle { ..@puzzle, number: unvisited_number() }) }
 
-pub fn select(reach: Int) { @selected = reach }
+pub fn select(reach: Int) {
+  @selected = reach
+  @times_selected += 1
+}
 
 pub fn count_here() {
   before_a_move()
@@ -138,7 +143,8 @@ pub fn toggle_crosses(color: Color) {
 pub fn undo() {
   if not @can_undo { return }
   before_a_move()
-  @selected = @history.undo(edit @trip) else return
+  place = @history.undo(edit @trip) else return
+  select(place)
   save()
 }
 
@@ -148,7 +154,7 @@ pub fn ask_guide() {
   if @briefing is none { @briefing = Briefing(@trip, @land) }
   @questions = @questions.after_asking(@trip)
   save()
-  if @briefing?.beacon is some(it) { @selected = it.reach }
+  if @briefing?.beacon is some(it) { select(it.reach) }
 }
 
 pub action ask_to_reveal() {
@@ -162,7 +168,7 @@ pub action ask_to_reveal() {
   before_a_move()
   @trip.finish()
   @briefing = none
-  @selected = @land.glacier.foot()
+  select(@land.glacier.foot())
   save()
   playback.begin()
   Window.focus("verdict")

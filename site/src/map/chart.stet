@@ -19,7 +19,7 @@ pub view Chart() {
   fn show_selected() { @zoom = showing(@zoom, game.land.spot(game.selected)) }
 
   task follow_selection {
-    restart on game.selected
+    restart on game.times_selected
 
     show_selected()
   }
