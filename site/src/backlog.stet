@@ -33,6 +33,17 @@ pub fn Backlog.hear(edit self, stored: Journal) {
     @unsaved[at].puzzle == earlier.puzzle and not @unsaved[at].is_behind(earlier)
   }
 
+  // Nor does it lose a flag's move, or a new cross that no flag has rubbed out.
+  claim every at, earlier in old @unsaved {
+    keeps_new_marks(@unsaved[at], earlier, (old @stored).moves_in(earlier.puzzle))
+  }
+
+  // It puts back no mark that has been taken back, even if that left its game out of the journal.
+  claim every at, earlier in old @unsaved {
+    stands_whole(earlier, (old @stored).moves_in(earlier.puzzle), stored)
+      or revives_no_mark(@unsaved[at], earlier, (old @stored).moves_in(earlier.puzzle), stored)
+  }
+
   for edit ours in @unsaved {
     theirs = stored.games.last_where(it => it.puzzle == ours.puzzle) else continue
     if ours.is_over { continue }
@@ -71,4 +82,30 @@ fn planted(moves: Moves) -> List<(Int, Color)> {
   }
 
   found
+}
+
+// In these, `saved` is the copy that the tab had last read, and `earlier` is what it made of that.
+spec fn keeps_new_marks(later: Moves, earlier: Moves, saved: Moves) -> Bool {
+  (planted(earlier) == planted(saved) or later.flags == earlier.flags)
+    and every cross in earlier.crosses {
+      saved.crosses.has(cross) or later.crosses.has(cross) or planted(later).has(cross)
+    }
+}
+
+spec fn revives_no_mark(later: Moves, earlier: Moves, saved: Moves, stored: Journal) -> Bool {
+  theirs = stored.moves_in(earlier.puzzle)
+  (planted(earlier) != planted(saved) or planted(later) == planted(theirs))
+    and every cross in saved.crosses { theirs.crosses.has(cross) or not later.crosses.has(cross) }
+}
+
+// A game that has ended takes in no marks, and nor does one whose copy wasn't just taken back.
+spec fn stands_whole(earlier: Moves, saved: Moves, stored: Journal) -> Bool {
+  is_gone = not stored.games.any(game => game.puzzle == earlier.puzzle)
+  earlier.is_over
+    or (is_gone and not has_only_marks(saved))
+    or (stored.games.is_empty() and not has_only_marks(earlier))
+}
+
+spec fn has_only_marks(moves: Moves) -> Bool {
+  moves == Moves { puzzle: moves.puzzle, flags: moves.flags, crosses: moves.crosses }
 }
