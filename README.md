@@ -36,6 +36,7 @@ Undo, or Ctrl+Z (⌘Z on a Mac), takes back the latest press of Flag or Cross of
 - The guide chooses her stop one color at a time, so about one stop in sixty tells less than the best. Weighing both together would change what links and saved games open.
 - The map moves to a place, but the page doesn't scroll to the map, which would take Undo or the guide's words from under the finger. So where the map doesn't stay on the screen, as on a short phone or one on its side, you may have to scroll back to it.
 - All games are saved under one key, and browsers don't lock it. Two saves that cross may lose a move of a flag or a cross, or the last move of a tab that closes just then.
+- **A game of only flags and crosses that's no longer saved counts as taken back,** and a tab that still shows it rubs those marks out. The page can't tell that from a game that was cleared, damaged or dropped as the oldest, so those go the same way. The tab keeps any move that it couldn't save, and keeps the whole of a game with a count, a question or a reveal. But if it couldn't save that first count or question, and other games are still saved, the marks that it had saved before go.
 
 ## The rules that it keeps
 

@@ -45,12 +45,15 @@ pub fn Backlog.hear(edit self, stored: Journal) {
   }
 
   for edit ours in @unsaved {
-    theirs = stored.games.last_where(it => it.puzzle == ours.puzzle) else continue
-    if ours.is_over { continue }
+    (before, theirs) = (@stored.moves_in(ours.puzzle), stored.moves_in(ours.puzzle))
+    if ours.is_over or stored.has_lost(before) { continue }
+
+    // No save leaves the journal empty, so it has been cleared.
+    if stored.games.is_empty() and stored.has_lost(ours) { continue }
 
     // Our flags will be saved over theirs, which is only right if we've moved one.
-    before = @stored.moves_in(ours.puzzle)
-    if planted(ours) == planted(before) { ours.flags = theirs.flags }
+    have_they_moved = planted(theirs) != planted(before)
+    if have_they_moved and planted(ours) == planted(before) { ours.flags = theirs.flags }
 
     // Either tab's flag rubs out the other's cross, which mustn't come back with the flag.
     flags = planted(ours)

@@ -82,10 +82,10 @@ fn before_a_move() { catch_up() }
 // Takes up the moves that another tab has made in this game, unless it has ended here.
 fn catch_up() {
   saves.read_again()
-  theirs = saves.latest.games.last_where(it => it.puzzle == @puzzle) else return
+  if saves.latest.has_lost(moves_made()) { return }
 
   // Browsers don't lock their storage, so that tab's save may have crossed one of ours.
-  if theirs.is_behind(moves_made()) { save() }
+  if saved_moves().is_behind(moves_made()) { save() }
   is_news = Moves.of(@puzzle, saved_trip(), saved_moves().questions()) != moves_made()
   if is_news and not @trip.is_over { resume() }
 }

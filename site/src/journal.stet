@@ -40,6 +40,13 @@ pub fn Journal.moves_in(self, puzzle: Puzzle) -> Moves {
   @games.last_where(moves => moves.puzzle == puzzle) else Moves { puzzle }
 }
 
+// Whether a game with a count, a question or its end in it has gone. One of only flags and crosses
+// is never lost: it's left out once they've all been taken back, so its absence says that they were.
+pub fn Journal.has_lost(self, moves: Moves) -> Bool {
+  is_gone = not @games.any(game => game.puzzle == moves.puzzle)
+  is_gone and Moves { puzzle: moves.puzzle }.is_behind(moves)
+}
+
 // Makes this game the latest. One that has ended stays as it ended, whatever a tab sends later.
 pub fn Journal.keep(edit self, moves: Moves) {
   spec earlier = (old self).moves_in(moves.puzzle)

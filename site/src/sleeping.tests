@@ -55,6 +55,21 @@ test "a game with a count keeps its flag when storage is cleared" {
   expect valleys_with(tab, ".pennant") == ["Jay"]
 }
 
+test "once its saved copy has gone, a game of only marks loses them, and any other is kept" {
+  set_time_limit(120s)
+  tab = open_tab("/")
+  tab.set_frame_rate(1)
+  flag(tab, "Jay", "blue")
+  cross_off(tab, "Elk", "blue")
+  buttons: List<Str> = each([], ["Ask the guide"], ["Reveal the outcrops", "Reveal anyway"])
+  for button in buttons { tab.click(button) }
+  journal: Str? = each(none, `{"games": [{"puzzle": {"number": 12, "level": "trek"}}]}`)
+  tab.store(:local, "journal", journal)
+  wait(1s)
+  expect valleys_with(tab, ".pennant") == if buttons.is_empty() { [] } else { ["Jay"] }
+  expect crossed(tab, "blue") == if buttons == ["Ask the guide"] { ["Elk"] } else { [] }
+}
+
 test "a flag that couldn't be saved stands, though another tab saves without it" {
   tab = open_tab("/")
   tab.set_storage_full(true)
