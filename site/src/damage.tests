@@ -120,3 +120,53 @@ test "a damaged game that's too big to copy doesn't stop the others being saved"
   tab.reload()
   expect messages(tab) == [] and notebook(tab) == ["8 stops left", "The foot", "Jay", "Elk"]
 }
+
+// Counts Jay on glacier 9 and Owl on glacier 12, and then misspells the first such key that's
+// saved.
+fn misspelled(key: Str, is_revealed: Bool = false) -> BrowserTab {
+  tab = open_tab("/")
+  tab.set_frame_rate(1)
+  count_at(tab, "Jay")
+  if is_revealed {
+    for button in ["Reveal the outcrops", "Reveal anyway"] { tab.click(button) }
+  }
+
+  set_out(tab, "12", "Trek")
+  count_at(tab, "Owl")
+  (before, after) = (tab.stored(:local, "journal") else "").cut_text(key)
+  rest = after else panic("that key is saved")
+  open_with("{before}{key[..key.size - 1]}z{rest}", browser: "later")
+}
+
+test "games that are whole open as they were left, though their list's name is misspelled" {
+  tab = misspelled("games")
+  for (glacier, place) in [(12, "Owl"), (9, "Jay")] {
+    tab.visit("/?glacier={glacier}&level=trek")
+    expect notebook(tab) == ["9 stops left", "The foot", place] and messages(tab) == []
+  }
+
+  count_at(tab, "Elk")
+  tab.reload()
+  expect notebook(tab) == ["8 stops left", "The foot", "Jay", "Elk"]
+  tab.visit("/?glacier=12&level=trek")
+  expect notebook(tab) == ["9 stops left", "The foot", "Owl"]
+}
+
+test "a game with a misspelled key is lost alone, and the page says so" {
+  key = each("stops", "is_over")
+  tab = misspelled(key, is_revealed: key == "is_over")
+  tab.visit("/?glacier=9&level=trek")
+  expect notebook(tab) == ["10 stops left", "The foot"]
+  expect messages(tab) == ["A saved game couldn’t be read."]
+  tab.visit("/?glacier=12&level=trek")
+  expect notebook(tab) == ["9 stops left", "The foot", "Owl"]
+}
+
+test "a game that only lacks keys, or only has an extra one, opens without a word" {
+  rest = each(
+    "",
+    `,"flags":[],"crosses":[],"times_asked":0,"counts_when_asked":0,"is_over":false,"note":1`,
+  )
+  tab = open_with(`{"games":[{"puzzle":{"number":9,"level":"trek"},"stops":[13]` + rest + "}]}")
+  expect notebook(tab) == ["9 stops left", "The foot", "Jay"] and messages(tab) == []
+}
