@@ -33,3 +33,40 @@ test "JSON that isn't a journal can't be made out, but an empty journal has lost
   for text in ["", "null", "[]", "7", `{"games": 7}`] { expect read_journal(text) is none }
   for text in [`{}`, `{"games": []}`] { expect loss_in(read_journal(text)) is none }
 }
+
+test "whichever letter of a journal is wrong, each game is read as it was or is said to be lost" (
+  first: Moves,
+  second: Moves,
+  byte: u8,
+) {
+  saved: List<Moves> = [first, second]
+  text = json.encode(Journal { games: saved })
+  for at, letter in text.bytes {
+    if letter is not ('a'..='z' | '_') { continue }
+    var bytes = text.into_bytes()
+    bytes[at] = byte
+    found = read_journal(bytes.utf8_lossy()) else panic("one game is whole")
+    games = found.journal.games
+    expect games == saved or (games == [first] or games == [second]) and found.games_lost == 1
+  }
+}
+
+test "a game can't be read just if it both lacks a key and has an unknown one" {
+  members: List<Str> = [
+    `"stops":[13]`,
+    `"flags":["red"]`,
+    `"crosses":[[1,"blue"]]`,
+    `"times_asked":1`,
+    `"counts_when_asked":2`,
+    `"is_over":true`,
+  ]
+  kept = members.filter(_ => each(true, false))
+  extras = each("", `,"note":1`, `,"note":null,"note":[]`)
+  game = `{"puzzle":{"number":9,"level":"trek"}` + kept.map(member => ",{member}").join("")
+  found = read_journal(`{"games":[` + game + extras + "}]}")
+  if kept.size < members.size and extras != "" {
+    expect found == Reading { journal: Journal {}, games_lost: 1 }
+  } else {
+    expect found == Reading { journal: Journal { games: [json.decode<Moves>(game + "}")] } }
+  }
+}
