@@ -37,6 +37,7 @@ Undo, or Ctrl+Z (⌘Z on a Mac), takes back the latest press of Flag or Cross of
 - The map moves to a place, but the page doesn't scroll to the map, which would take Undo or the guide's words from under the finger. So where the map doesn't stay on the screen, as on a short phone or one on its side, you may have to scroll back to it.
 - All games are saved under one key, and browsers don't lock it. Two saves that cross may lose a move of a flag or a cross, or the last move of a tab that closes just then.
 - **A game of only flags and crosses that's no longer saved counts as taken back,** and a tab that still shows it rubs those marks out. The page can't tell that from a game that was cleared, damaged or dropped as the oldest, so those go the same way. The tab keeps any move that it couldn't save, and keeps the whole of a game with a count, a question or a reveal. But if it couldn't save that first count or question, and other games are still saved, the marks that it had saved before go.
+- **Damage goes unnoticed if it leaves what could have been saved.** That's a value changed to another of its kind, such as a digit in a count's place or a glacier's number, `"blue"` for `"red"` or `false` for `true`. It's also a key that has gone with its value, a game or an item that has gone from its list, or a list that has become `null`. A saved move that the rules refuse is passed over without a word.
 
 ## The rules that it keeps
 
@@ -60,7 +61,7 @@ The proofs are of the game's rules, and **the page around them is only tested**:
 - **The game is fair.** A game starts with its level's outcrops and stops, and no flags. The foot is counted for free, and any other place costs one stop, once. No move shifts an outcrop, adds a stop or rubs out a count. You can't count more often than you have stops, or plant more flags of a color than it has outcrops. The score is the number of outcrops with a flag of their own color. The answer is handed to the page only when the game is over, though that nothing else gives it away rests on reading expedition.stet.
 - **The same question counts once.** Asking the guide again with no stop spent adds nothing, and saving doesn't forget when she was last asked. A game's first question counts, and its second does if a stop came between. That each later one counts after a stop is only tested.
 - **A finished game stays finished.** No move changes it. For as long as it's kept, no save replaces its moves, and it opens finished. Nor does a save rub out a count of a game that's kept, unless two tabs' saves cross (see "Limits"). The latest twenty games with a move in them are kept, but telling which games have a move is only tested.
-- **A damaged game takes no other with it.** While the saved text is still a JSON list of games, each one that can be read comes out of it unchanged, whatever the others hold. This doesn't cover damage to the list itself, or say that damage is always noticed.
+- **A damaged game takes no other with it.** While the saved text is still a JSON list of games, each one that can be read comes out of it unchanged, whatever the others hold, and a loss is counted if any can't. Telling which can be read is only tested, and so is damage to the list itself. Some damage goes unnoticed (see "Limits").
 - **A broken link doesn't pass for a good one.** A link that isn't called broken either gives no glacier and no level, or stands for just the glacier and level that it gives. Capitals don't matter, and no level means the trek. Each puzzle's own number and level make a good link to it.
 
 ### Checked by the compiler
@@ -81,7 +82,8 @@ The proofs are of the game's rules, and **the page around them is only tested**:
 - Each dot in the descent is five stones, in its outcrop's proportion, and none is lost.
 - A tab that missed another's moves takes them up before it makes its own. Two saves within a few milliseconds may cross. A tab that still shows the game then puts back its counts, its questions and its end, but not a flag or a cross that it had just moved.
 - If a save fails, the page says so and the game goes on. The tab still hears other tabs, and once there's room its next move saves every game that it couldn't, beside what they saved. In a game that both played, the counts of both are kept, and this tab's flags stand if it moved one. Each cross is as the tab that changed it left it, unless a flag rubs it out.
-- Only a saved game that can't be read is lost, and the page says how many were. The next save leaves them out, and keeps the damaged text under `journal.replaced` if there's room. A text of which nothing can be made out goes under `journal.unread`, and saves fail until there's room for that. If the text is no longer JSON, each game that's still whole is picked out of it, and the number lost may be too low.
+- A game that both lacks a key and has an unknown one can't be read. One that only lacks keys, as older saves do, or only has extra ones, opens. If `"games"` itself is misspelled, the games in it open as they were. So whichever letter of a newly saved text is wrong, each game opens as it was left, or is said to be lost.
+- Only a saved game that can't be read is lost, and the page says how many were. The next save leaves them out, and keeps the damaged text under `journal.replaced` if there's room. A text of which nothing can be made out goes under `journal.unread`, and saves fail until there's room for that. If the text is no longer JSON, each game that's still whole is picked out of it, and the number lost may be wrong: it's at least one, even if every game was whole.
 - A game that an earlier version saved keeps its number of questions, and its next one counts. The number stops at 2^56, the most that can be saved.
 - A broken link opens its glacier's trek if only its level is wrong, and otherwise the latest game. The page says which puzzle that is. That message and the one about lost games stay until they're dismissed or the puzzle changes, and cover nothing.
 - Undo's button and key, the place that it selects, the guide's words staying up, saving and sharing what it does, and forgetting the presses at a reload or another puzzle. Its button stays in one spot whichever place it selects, on a phone too.

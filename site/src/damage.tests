@@ -170,3 +170,14 @@ test "a game that only lacks keys, or only has an extra one, opens without a wor
   tab = open_with(`{"games":[{"puzzle":{"number":9,"level":"trek"},"stops":[13]` + rest + "}]}")
   expect notebook(tab) == ["9 stops left", "The foot", "Jay"] and messages(tab) == []
 }
+
+test "the next save leaves out a game with a misspelled key, even if it adds no move" {
+  saved = open_tab("/", browser: "earlier")
+  set_out(saved, "9", "Trek")
+  journal = (saved.stored(:local, "journal") else "").replace("is_over", "is_ovez")
+  tab = open_with(journal)
+  expect messages(tab) == ["A saved game couldn’t be read."]
+  set_out(tab, "9", "Trek")
+  tab.reload()
+  expect messages(tab) == [] and tab.stored(:local, "journal.replaced") == journal
+}

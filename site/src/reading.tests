@@ -30,8 +30,13 @@ test "a journal that's cut short keeps the games that are whole, and no part of 
 }
 
 test "JSON that isn't a journal can't be made out, but an empty journal has lost nothing" {
-  for text in ["", "null", "[]", "7", `{"games": 7}`] { expect read_journal(text) is none }
-  for text in [`{}`, `{"games": []}`] { expect loss_in(read_journal(text)) is none }
+  for text in ["", "null", "[]", "7", `{"games": 7}`, `{"gamez": 7}`] {
+    expect read_journal(text) is none
+  }
+
+  for text in [`{}`, `{"games": []}`, `{"gamez": []}`, `{"games": [], "notes": [7]}`] {
+    expect loss_in(read_journal(text)) is none
+  }
 }
 
 test "whichever letter of a journal is wrong, each game is read as it was or is said to be lost" (
@@ -69,4 +74,16 @@ test "a game can't be read just if it both lacks a key and has an unknown one" {
   } else {
     expect found == Reading { journal: Journal { games: [json.decode<Moves>(game + "}")] } }
   }
+}
+
+test "misspelled keys are found however the text is spaced, and beside other damage" {
+  whole = Moves { puzzle: Puzzle { number: 9, level: :trek }, stops: [13] }
+  games = [json.encode(whole).replace("stops", "stopz"), json.encode(whole)].join(",")
+  text = each(
+    ` ` + json.pretty(`{"gamez":[` + games + "]}") + "\n",
+    `{"note":1,"gamez":[` + games + "]}",
+    `{"notes":[],"gamez":[` + games + "]}",
+    `{"games":[` + games,
+  )
+  expect read_journal(text) == Reading { journal: Journal { games: [whole] }, games_lost: 1 }
 }

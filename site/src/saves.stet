@@ -24,8 +24,9 @@ fn reading_of(text: Text?) -> Reading? {
 // The slot won't write over a text that it can't read until it has room to copy it, and skips a
 // value that it thinks is there. A partly damaged journal has to be written over all the same.
 fn seen_by_slot(text: Str) -> Journal? {
-  if json.try_decode<Journal>(text) is some(whole) { return whole }
-  if read_journal(text) is none { none } else { Journal {} }
+  found = try read_journal(text)
+  if found.games_lost == 0 and json.try_decode<Journal>(text) is some(whole) { return whole }
+  Journal {}
 }
 
 pub fn read_again() {
