@@ -123,3 +123,29 @@ test "in a game that both tabs played, one's flag and the other's count are both
     expect texts(it, ".flags .planted") == ["Yarrow"] and not it.is_visible(warning)
   }
 }
+
+test "after a failed save, this tab's flags stand over another's, even through Undo" {
+  tab = open_tab("/")
+  tab.set_storage_full(true)
+  flag(tab, "Jay", "blue")
+  tab.set_storage_full(false)
+  other = open_tab("/")
+  flag(other, "Vole", "red")
+  tab.click("Undo")
+  wait(1s)
+  for it in [tab, other] { expect texts(it, ".flags li") == ["Blue?", "Blue?", "Red?"] }
+}
+
+test "after a failed save, two tabs' counts are kept up to the level's stops, the saved ones first" {
+  set_time_limit(120s)
+  tab = open_tab("/")
+  valleys = texts(tab, ".head .name")
+  (ours, theirs) = (valleys[..6], valleys[6..12])
+  tab.set_storage_full(true)
+  for valley in ours { count_at(tab, valley) }
+  tab.set_storage_full(false)
+  other = open_tab("/")
+  for valley in theirs { count_at(other, valley) }
+  wait(1s)
+  expect notebook(tab) == ["0 stops left", "The foot"] + theirs + ours[..4]
+}

@@ -294,3 +294,29 @@ test "the keys still work after Undo has disabled or removed the button that had
   tab.press("shift+b")
   expect crossed(tab, "blue").size == 30
 }
+
+test "another tab's flag, cross or Undo takes the guide's words down" {
+  (tab, other) = (open_tab("/"), open_tab("/"))
+  flag(other, "Jay", "blue")
+  tab.click("Ask the guide")
+  wait(1s)
+  expect count(tab, ".saying") == 1
+  other.click(each("Flag red", "Cross off red", "Undo"))
+  wait(1s)
+  expect count(tab, ".saying, .fan") == 0
+}
+
+test "a twenty-first game's first move drops the oldest, even if it's undone" {
+  tab = open_tab("/")
+  games = List.filled_by(20, at => {
+    `{"puzzle": {"number": ` + "{at + 10}" + `, "level": "trek"}, "stops": [13]}`
+  })
+
+  tab.store(:local, "journal", `{"games": [` + games.join(", ") + "]}")
+  cross_off(tab, "The foot", "blue")
+  tab.click("Undo")
+  for (glacier, left) in [(10, "10 stops left"), (11, "9 stops left")] {
+    tab.visit("/?glacier={glacier}&level=trek")
+    expect texts(tab, ".stops strong") == [left]
+  }
+}
