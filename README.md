@@ -64,7 +64,7 @@ The proofs are of the game's rules, and **the page around them is only tested**:
 - **The game is fair.** A game starts with its level's outcrops and stops, and no flags. The foot is counted for free, and any other place costs one stop, once. No move shifts an outcrop, adds a stop or rubs out a count. You can't count more often than you have stops, or plant more flags of a color than it has outcrops. The score is the number of outcrops with a flag of their own color. The answer is handed to the page only when the game is over, though that nothing else gives it away rests on reading expedition.stet.
 - **The same question counts once.** Asking the guide again with no stop spent adds nothing, and saving doesn't forget when she was last asked. A game's first question counts, and its second does if a stop came between. That each later one counts after a stop is only tested.
 - **A finished game stays finished.** No move changes it. For as long as it's kept, no save replaces its moves, and it opens finished. Nor does a save rub out a count of a game that's kept, unless two tabs' saves cross (see "Limits"). The latest twenty games with a move in them are kept, but telling which games have a move is only tested.
-- **Moves that are waiting for room bring no old mark back.** When such a tab reads what's saved, its waiting game drops each cross that it had saved and that has since been rubbed out, and takes the saved flags unless it has moved one. That holds for a game of only marks that has gone from the saved ones, too. It keeps its own flags if it moved one, and its own new crosses unless a flag rubs them out. This leaves out a game that has ended, and one that "Limits" says is kept whole.
+- **A game that's waiting for room follows what other tabs take back.** When its tab reads what's saved, it drops each cross that had been saved and has since been rubbed out, and takes the saved flags unless the tab has moved one. That holds for a game of only marks that has gone from the saved ones, too. It keeps its own flags if it moved one, and its own new crosses unless a flag rubs them out. This leaves out a game that has ended, and one that "Limits" says is kept whole. That a tab with nothing waiting does the same is only tested.
 - **A damaged game takes no other with it.** While the saved text is still a JSON list of games, each one that can be read comes out of it unchanged, whatever the others hold, and a loss is counted if any can't. Telling which can be read is only tested, and so is damage to the list itself. Some damage goes unnoticed (see "Limits").
 - **A broken link doesn't pass for a good one.** A link that isn't called broken either gives no glacier and no level, or stands for just the glacier and level that it gives. Capitals don't matter, and no level means the trek. Each puzzle's own number and level make a good link to it.
 

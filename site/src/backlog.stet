@@ -38,7 +38,7 @@ pub fn Backlog.hear(edit self, stored: Journal) {
     keeps_new_marks(@unsaved[at], earlier, (old @stored).moves_in(earlier.puzzle))
   }
 
-  // It puts back no mark that has been taken back, even if that left its game out of the journal.
+  // It follows what they've taken back, even if that left its game out of the journal.
   claim every at, earlier in old @unsaved {
     stands_whole(earlier, (old @stored).moves_in(earlier.puzzle), stored)
       or revives_no_mark(@unsaved[at], earlier, (old @stored).moves_in(earlier.puzzle), stored)
@@ -101,7 +101,7 @@ spec fn revives_no_mark(later: Moves, earlier: Moves, saved: Moves, stored: Jour
     and every cross in saved.crosses { theirs.crosses.has(cross) or not later.crosses.has(cross) }
 }
 
-// A game that has ended takes in no marks, and nor does one whose copy wasn't just taken back.
+// A game stays as it is if it has ended, or if it has gone in a way that no taking back explains.
 spec fn stands_whole(earlier: Moves, saved: Moves, stored: Journal) -> Bool {
   is_gone = not stored.games.any(game => game.puzzle == earlier.puzzle)
   earlier.is_over

@@ -41,7 +41,7 @@ pub fn Journal.moves_in(self, puzzle: Puzzle) -> Moves {
 }
 
 // Whether a game with a count, a question or its end in it has gone. One of only flags and crosses
-// is never lost: it's left out once they've all been taken back, so its absence says that they were.
+// isn't lost: it's left out once they've all been taken back, so that's what its absence means.
 pub fn Journal.has_lost(self, moves: Moves) -> Bool {
   is_gone = not @games.any(game => game.puzzle == moves.puzzle)
   is_gone and Moves { puzzle: moves.puzzle }.is_behind(moves)
