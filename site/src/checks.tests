@@ -1,5 +1,5 @@
 import test_tabs { BrowserTab, open_tab }
-import ./playing { count_at, flag, texts, win }
+import ./playing { count_at, flag, pick, texts, win }
 
 with test_tabs
 
@@ -69,4 +69,18 @@ test "a flag on the other color's outcrop is a miss" {
     "Blue fitted every count, but so did the truth.",
     "Red fitted every count, but so did the truth.",
   ]
+}
+
+test "the kit's hint goes with a color's last flag, and Reveal turns gold with the last of all" {
+  tab = open_tab("/")
+  hint = "Plant all of a color’s flags, and they’re checked against your counts."
+  flag(tab, "Jay", "blue")
+  expect tab.is_visible(hint)
+  flag(tab, "Vole", "red")
+  expect not tab.is_visible(hint) and texts(tab, ".reveal.ready") == []
+  flag(tab, "Tarn", "blue")
+  expect texts(tab, ".reveal.ready") == ["Reveal the outcrops"]
+  pick(tab, "Owl")
+  expect texts(tab, ".stuck")
+    == ["No blue or red flags left. To move one, take it back from its valley."]
 }

@@ -115,3 +115,18 @@ test "her odds allow for the valley that the other color needs" {
     "Aster should tell us the most. Blue is about 25% likely there, and red is about 50% likely.",
   ]
 }
+
+test "the first hint goes with the first stop, and the line about fans once she's sure" {
+  tab = open_tab("/")
+  about_fans = "The wider a valley’s fan, the more she suspects it."
+  tab.click("Ask the guide")
+  expect tab.is_visible("Where to begin?") and tab.is_visible(about_fans)
+  count_at(tab, "Yarrow")
+  expect not tab.is_visible("Where to begin?")
+
+  for place in ["Vole", "Ibex and Jay"] { count_at(tab, place) }
+  tab.click("Ask the guide")
+  expect texts(tab, ".saying")
+    == ["Only one answer fits your counts: blue in Jay and Yarrow; red in Vole."]
+  expect not tab.is_visible(about_fans)
+}

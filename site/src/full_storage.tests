@@ -149,3 +149,17 @@ test "after a failed save, two tabs' counts are kept up to the level's stops, th
   wait(1s)
   expect notebook(tab) == ["0 stops left", "The foot"] + theirs + ours[..4]
 }
+
+test "a game that has gone keeps its unsaved count, and its saved flag only if all storage went" {
+  tab = open_tab("/")
+  flag(tab, "Jay", "blue")
+  tab.set_storage_full(true)
+  count_at(tab, "Owl")
+  tab.set_storage_full(false)
+  journal: Str? = each(`{"games":[{"puzzle":{"number":12,"level":"trek"}}]}`, none)
+  tab.store(:local, "journal", journal)
+  count_at(tab, "Elk")
+  tab.reload()
+  expect notebook(tab) == ["8 stops left", "The foot", "Owl", "Elk"]
+  expect texts(tab, ".flags .planted") == if journal is none { ["Jay"] } else { [] }
+}

@@ -22,6 +22,14 @@ test "the arrows walk the ice, and stop at its ends" {
   expect tab.is_focused(css("#place-51"))
 }
 
+test "from the first valley only Right leads to another, and not with Alt" {
+  tab = open_tab("/")
+  pick(tab, "Alder")
+  tab.focus(css("#place-0"))
+  for key in ["left", "up", "alt+right"] { expect after(tab, key) == "Alder" }
+  expect after(tab, "right") == "Aster"
+}
+
 test "letters count, flag and ask, but do no more than the buttons can" {
   tab = open_tab("/")
   for key in ["c", "b"] { tab.press(key) }

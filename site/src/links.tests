@@ -98,3 +98,9 @@ test "two messages cover nothing, even on a phone, and each is dismissed by itse
   tab.click(css(".message:nth-of-type(1) button"))
   expect messages(tab) == [no_puzzle("99999’s trek")]
 }
+
+test "Copy link says that the link is copied" {
+  tab = open_tab("/")
+  tab.click("Copy link")
+  expect tab.is_visible("Link copied. It opens this puzzle, without your counts.")
+}

@@ -1,5 +1,8 @@
 import test_tabs { BrowserTab, open_blank_tab, open_tab, wait }
-import ./playing { count, count_at, flag, pick, plant_all, set_out, texts, win }
+import ./playing {
+  count, count_at, cross_off, flag, messages, notebook, pick, plant_all, set_out, texts,
+  valleys_with, win,
+}
 
 with test_tabs
 
@@ -248,4 +251,30 @@ test "each button does the same in a tab that missed some moves as in the one th
   for tab in tabs { tab.click(button) }
   expect frozen.screen() == awake.screen()
   expect frozen.stored(:local, "journal") == awake.stored(:local, "journal")
+}
+
+test "a game is saved as just its moves, in the text that it always was" {
+  tab = open_tab("/")
+  count_at(tab, "Jay")
+  flag(tab, "Aster", "red")
+  cross_off(tab, "Elk", "blue")
+  tab.click("Ask the guide")
+  expect tab.stored(:local, "journal")
+    == `{"games":[{"puzzle":{"number":9,"level":"trek"},"stops":[13],"flags":[null,"red"`
+      + ",null".repeat(28)
+      + `],"crosses":[[8,"blue"]],"times_asked":1,"counts_when_asked":2,"is_over":false}]}`
+}
+
+test "saved moves that the rules refuse are passed over without a word" {
+  tab = open_blank_tab()
+  tab.store(
+    :local,
+    "journal",
+    `{"games":[{"puzzle":{"number":9,"level":"trek"},"stops":[13,13,58,99,-1,19],`
+      + `"flags":["blue","blue","blue"],"crosses":[[0,"blue"],[4,"red"],[8,"blue"],[30,"blue"]]}]}`,
+  )
+  tab.visit("/")
+  expect notebook(tab) == ["8 stops left", "The foot", "Jay", "Owl"] and messages(tab) == []
+  expect valleys_with(tab, ".pennant") == ["Alder", "Aster"]
+  expect valleys_with(tab, ".cross") == ["Elk"]
 }

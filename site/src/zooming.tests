@@ -215,3 +215,11 @@ test "the selected place can be dragged out of view by its own circle" {
   wait(1s)
   expect not shows_the_selection(tab)
 }
+
+test "another glacier opens with its whole map showing, and its foot selected" {
+  set_time_limit(120s)
+  tab = zoomed_in(2)
+  expect scale(tab) == 4.0
+  set_out(tab, "12", "Trek")
+  expect scale(tab) == 1.0 and texts(tab, ".place h2") == ["The foot"] and shows_the_selection(tab)
+}
