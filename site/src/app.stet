@@ -5,7 +5,7 @@ import ./help { FirstStep }
 import ./journal { Moves }
 import ./keys
 import ./map/chart { Chart }
-import ./masthead { Masthead }
+import ./masthead { BrowserCopier, Copier, Masthead }
 import ./messages { Messages }
 import ./panel/counsel { Counsel }
 import ./panel/kit { Kit }
@@ -29,6 +29,8 @@ claim never uses Expedition.count except [
 ]
 
 claim never uses Moves.replay except [game.saved_trip]
+
+with Copier = BrowserCopier {}
 
 view Page() {
   <div class="page" on.keydown={keys.hear_shortcut(event)}>

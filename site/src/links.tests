@@ -1,4 +1,5 @@
 import test_tabs { BrowserTab, css, open_blank_tab, open_tab, wait }
+import ./masthead { Copier }
 import ./playing { count_at, messages, notebook, set_out }
 
 with test_tabs
@@ -103,4 +104,16 @@ test "Copy link says that the link is copied" {
   tab = open_tab("/")
   tab.click("Copy link")
   expect tab.is_visible("Link copied. It opens this puzzle, without your counts.")
+}
+
+type RefusingCopier {}
+
+RefusingCopier is Copier {
+  fn copy_text(self, _text: Str) -> Copier.copy_text { :refused }
+}
+
+test "Copy link says if the browser refuses" with Copier = RefusingCopier {} {
+  tab = open_tab("/")
+  tab.click("Copy link")
+  expect tab.is_visible("This browser wouldn’t copy it. Share the page’s address instead.")
 }

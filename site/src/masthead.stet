@@ -7,10 +7,23 @@ import ./game
 import ./help { Help }
 import ./setting_out { SettingOut }
 
+// A test's browser never refuses the clipboard, so it's behind a port that a test can answer.
+pub port Copier {
+  copy_text(text: Str) within forever -> copied | refused
+}
+
+pub data BrowserCopier {}
+
+pub BrowserCopier is Copier {
+  fn copy_text(self, text: Str) -> Copier.copy_text {
+    if await Clipboard.write(text) { :copied } else { :refused }
+  }
+}
+
 action copy_link() {
   skip if running
 
-  if await Clipboard.write("{window.origin}{router.url}") {
+  if await Copier.copy_text("{window.origin}{router.url}") is :copied {
     toasts.show("Link copied. It opens this puzzle, without your counts.", kind: :success)
   } else {
     toasts.show("This browser wouldn’t copy it. Share the page’s address instead.", kind: :error)
