@@ -1,6 +1,7 @@
 // The journal as one tab knows it: what the browser holds, and the games that the tab has played
 // since it last managed to save.
 import ./journal { Journal, Moves }
+import ./merging
 import ./rules/expedition { Cross }
 import ./rules/stones { Color }
 
@@ -46,10 +47,7 @@ pub fn Backlog.hear(edit self, stored: Journal) {
 
   for edit ours in @unsaved {
     (before, theirs) = (@stored.moves_in(ours.puzzle), stored.moves_in(ours.puzzle))
-    if ours.is_over or stored.has_lost(before) { continue }
-
-    // No save leaves the journal empty, so it has been cleared.
-    if stored.games.is_empty() and stored.has_lost(ours) { continue }
+    if ours.is_over or merging.has_vanished(ours, before, stored) { continue }
 
     // Our flags will be saved over theirs, which is only right if we've moved one.
     have_they_moved = planted(theirs) != planted(before)

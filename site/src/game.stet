@@ -7,6 +7,7 @@ import ./journal { Moves, Puzzle }
 import ./land/atlas { Atlas, GlacierNumber }
 import ./land/lanes
 import ./link { Link }
+import ./merging
 import ./playback
 import ./rules/deal { Level }
 import ./rules/stones { Color }
@@ -76,17 +77,18 @@ fn resume() {
   playback.skip_to_end()
 }
 
-// A tab that was frozen may have missed another's moves, and mustn't save over them.
-fn before_a_move() { catch_up() }
-
-// Takes up the moves that another tab has made in this game, unless it has ended here.
+// Takes up the moves that another tab has made in this game, unless it has ended here. Every move
+// begins with this, since a tab that was frozen may have missed some, and mustn't save over them.
 fn catch_up() {
   saves.read_again()
-  if saves.latest.has_lost(moves_made()) { return }
+
+  // `latest` includes what's waiting for room, so the game was there before just as it's shown.
+  shown = moves_made()
+  if merging.has_vanished(shown, shown, saves.latest) { return }
 
   // Browsers don't lock their storage, so that tab's save may have crossed one of ours.
-  if saved_moves().is_behind(moves_made()) { save() }
-  is_news = Moves.of(@puzzle, saved_trip(), saved_moves().questions()) != moves_made()
+  if saved_moves().is_behind(shown) { save() }
+  is_news = Moves.of(@puzzle, saved_trip(), saved_moves().questions()) != shown
   if is_news and not @trip.is_over { resume() }
 }
 
@@ -106,7 +108,7 @@ pub fn set_out(next: Puzzle) {
     @history = History()
   }
 
-  before_a_move()
+  catch_up()
   @puzzle = next
   select(@land.glacier.foot())
   resume()
@@ -121,7 +123,7 @@ pub fn select(reach: Int) {
 }
 
 pub fn count_here() {
-  before_a_move()
+  catch_up()
   if not @trip.can_count(@selected) { return }
   @trip.count(@selected)
   @briefing = none
@@ -129,27 +131,27 @@ pub fn count_here() {
 }
 
 pub fn toggle_flag(color: Color) {
-  before_a_move()
+  catch_up()
   @history.toggle_flag(edit @trip, @selected, color)
   save()
 }
 
 pub fn toggle_crosses(color: Color) {
-  before_a_move()
+  catch_up()
   @history.toggle_crosses(edit @trip, @selected, color)
   save()
 }
 
 pub fn undo() {
   if not @can_undo { return }
-  before_a_move()
+  catch_up()
   place = @history.undo(edit @trip) else return
   select(place)
   save()
 }
 
 pub fn ask_guide() {
-  before_a_move()
+  catch_up()
   if @trip.is_over { return }
   if @briefing is none { @briefing = Briefing(@trip, @land) }
   @questions = @questions.after_asking(@trip)
@@ -160,12 +162,12 @@ pub fn ask_guide() {
 pub action ask_to_reveal() {
   skip if running
 
-  before_a_move()
+  catch_up()
   spare = Color.all.sum(color => @trip.flags_left(color))
   if spare > 0 and not @trip.is_over and not await confirm_early_reveal(spare) { return }
 
   // The tab may have been frozen while it was asking, too.
-  before_a_move()
+  catch_up()
   @trip.finish()
   @briefing = none
   select(@land.glacier.foot())

@@ -40,13 +40,6 @@ pub fn Journal.moves_in(self, puzzle: Puzzle) -> Moves {
   @games.last_where(moves => moves.puzzle == puzzle) else Moves { puzzle }
 }
 
-// Whether a game with a count, a question or its end in it has gone. One of only flags and crosses
-// isn't lost: it's left out once they've all been taken back, so that's what its absence means.
-pub fn Journal.has_lost(self, moves: Moves) -> Bool {
-  is_gone = not @games.any(game => game.puzzle == moves.puzzle)
-  is_gone and Moves { puzzle: moves.puzzle }.is_behind(moves)
-}
-
 // Makes this game the latest. One that has ended stays as it ended, whatever a tab sends later.
 pub fn Journal.keep(edit self, moves: Moves) {
   spec earlier = (old self).moves_in(moves.puzzle)
@@ -105,13 +98,19 @@ pub fn Moves.followed_by(self, later: Moves) -> Moves {
   }
 }
 
-fn Moves.is_begun(self) -> Bool {
-  has_asked = @times_asked > 0 or @counts_when_asked > 0
-  has_marked = @flags.any(flag => flag is not none) or not @crosses.is_empty()
-  @is_over or has_asked or has_marked or not @stops.is_empty()
+// A count, a question and the game's end are *lasting* moves, which can't be taken back.
+pub fn Moves.has_lasting_move(self) -> Bool {
+  @is_over or @times_asked > 0 or @counts_when_asked > 0 or not @stops.is_empty()
 }
 
-// Whether this copy of a game lacks something of another's that can't be taken back.
+// Flags and crosses are *marks*, which can.
+fn Moves.has_mark(self) -> Bool {
+  @flags.any(flag => flag is not none) or not @crosses.is_empty()
+}
+
+fn Moves.is_begun(self) -> Bool { @has_lasting_move() or @has_mark() }
+
+// Whether this copy of a game lacks a lasting move of another's.
 pub fn Moves.is_behind(self, other: Moves) -> Bool {
   lacks_a_count = other.stops.any(reach => not @stops.has(reach))
   lacks_a_question =
