@@ -2,8 +2,6 @@
 // since it last managed to save.
 import ./journal { Journal, Moves }
 import ./merging
-import ./rules/expedition { Cross }
-import ./rules/stones { Color }
 
 // The latest of the unsaved games is last.
 pub type Backlog { stored: Journal, unsaved: List<Moves> }
@@ -46,56 +44,24 @@ pub fn Backlog.hear(edit self, stored: Journal) {
   }
 
   for edit ours in @unsaved {
-    (before, theirs) = (@stored.moves_in(ours.puzzle), stored.moves_in(ours.puzzle))
-    if ours.is_over or merging.has_vanished(ours, before, stored) { continue }
-
-    // Our flags will be saved over theirs, which is only right if we've moved one.
-    have_they_moved = planted(theirs) != planted(before)
-    if have_they_moved and planted(ours) == planted(before) { ours.flags = theirs.flags }
-
-    // Either tab's flag rubs out the other's cross, which mustn't come back with the flag.
-    flags = planted(ours)
-    crosses = merged_crosses(before.crosses, ours.crosses, theirs.crosses)
-    ours.crosses = crosses.filter(cross => not flags.has(cross))
-
-    // A question that's news to us came after all of our stops, though its tab couldn't see them.
-    has_just_asked = theirs.counts_when_asked > theirs.stops.size
-    if has_just_asked and theirs.times_asked > ours.times_asked {
-      counts = 1 + theirs.followed_by(ours).stops.size
-      ours.times_asked = theirs.times_asked
-      ours.counts_when_asked = max(ours.counts_when_asked, counts)
-    }
+    merging.take_up(edit ours, @stored.moves_in(ours.puzzle), stored)
   }
 
   @stored = stored
 }
 
-// Each cross is as the tab that changed it left it.
-fn merged_crosses(before: [Cross], ours: [Cross], theirs: [Cross]) -> List<Cross> {
-  kept = ours.filter(cross => theirs.has(cross) or not before.has(cross))
-  kept + theirs.filter(cross => not ours.has(cross) and not before.has(cross))
-}
-
-fn planted(moves: Moves) -> List<(Int, Color)> {
-  var found = List<(Int, Color)>()
-  for valley, flag in moves.flags {
-    if flag is some(color) { found.push((valley, color)) }
-  }
-
-  found
-}
-
-// In these, `saved` is the copy that the tab had last read, and `earlier` is what it made of that.
+// The claims' own words for the rules in merging.stet. Keep them apart from that code, which they
+// check. `saved` is the copy that the tab had last read, and `earlier` is what it made of that.
 spec fn keeps_new_marks(later: Moves, earlier: Moves, saved: Moves) -> Bool {
-  (planted(earlier) == planted(saved) or later.flags == earlier.flags)
+  (earlier.planted() == saved.planted() or later.flags == earlier.flags)
     and every cross in earlier.crosses {
-      saved.crosses.has(cross) or later.crosses.has(cross) or planted(later).has(cross)
+      saved.crosses.has(cross) or later.crosses.has(cross) or later.planted().has(cross)
     }
 }
 
 spec fn revives_no_mark(later: Moves, earlier: Moves, saved: Moves, stored: Journal) -> Bool {
   theirs = stored.moves_in(earlier.puzzle)
-  (planted(earlier) != planted(saved) or planted(later) == planted(theirs))
+  (earlier.planted() != saved.planted() or later.planted() == theirs.planted())
     and every cross in saved.crosses { theirs.crosses.has(cross) or not later.crosses.has(cross) }
 }
 

@@ -1,4 +1,5 @@
 import ./journal { Puzzle }
+import ./rules/stones { Color }
 
 fn stroll(number: Int) -> Puzzle { Puzzle { number, level: :stroll } }
 

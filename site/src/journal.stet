@@ -118,6 +118,19 @@ pub fn Moves.is_behind(self, other: Moves) -> Bool {
   not @is_over and (other.is_over or lacks_a_count or lacks_a_question)
 }
 
+// Each flag, with its valley. Two lists of flags may differ just in how many `none`s they end with.
+pub fn Moves.planted(self) -> List<(Int, Color)> {
+  var found = List<(Int, Color)>()
+  for valley, flag in @flags {
+    if flag is some(color) { found.push((valley, color)) }
+  }
+
+  found
+}
+
+// The counts in its notebook: one for each stop, and the foot's, which is free and isn't saved.
+pub fn Moves.counts(self) -> Int { 1 + @stops.size }
+
 pub fn Moves.questions(self) -> Questions {
   Questions { times: @times_asked, counts_when_asked: @counts_when_asked }
 }
