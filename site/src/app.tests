@@ -1,5 +1,5 @@
 import test_tabs { css, open_blank_tab, open_tab }
-import ./playing { count, count_at, flag, pick, texts, win }
+import ./playing { count_at, flag, how_many, pick, reveal_early, texts, win }
 
 with test_tabs
 
@@ -11,7 +11,7 @@ test "the page opens on the count at the foot" {
   // 55 of 1,780 is 3.1%, and 14 is 0.8%.
   expect texts(tab, ".reading dd") == ["4%", "54–71 stones", "1%", "1–17 stones", "95%"]
   expect texts(tab, ".stops strong") == ["10 stops left"]
-  expect (count(tab, ".marker"), count(tab, ".head"), count(tab, ".tag")) == (59, 30, 1)
+  expect (how_many(tab, ".marker"), how_many(tab, ".head"), how_many(tab, ".tag")) == (59, 30, 1)
   expect texts(tab, "#place-13 text") == ["30", "Jay"]
   expect texts(tab, ".supply").sum(supply => supply.to_int() else 0) == 1780
 }
@@ -19,7 +19,7 @@ test "the page opens on the count at the foot" {
 test "looking at a place is free, and tints the ice that flows to it" {
   tab = open_tab("/")
   pick(tab, "Vole to Yarrow")
-  expect count(tab, ".selected path") == 3 and count(tab, ".tray .unseen") == 100
+  expect how_many(tab, ".selected path") == 3 and how_many(tab, ".tray .unseen") == 100
   pick(tab, "Jay")
   expect texts(tab, ".about")
     == ["Sheds 30 stones a century. An outcrop would color 6, 15 or 24 of them."]
@@ -30,7 +30,7 @@ test "the pointer previews a place, and a click picks it" {
   set_time_limit(120s)
   tab = open_tab("/")
   tab.hover(css("#place-40"))
-  expect count(tab, ".hovered path") == 3 and texts(tab, ".place h2") == ["The foot"]
+  expect how_many(tab, ".hovered path") == 3 and texts(tab, ".place h2") == ["The foot"]
   for (id, name) in [(40, "Ibex to Kite"), (0, "Alder"), (58, "The foot")] {
     tab.click(css("#place-{id}"))
     expect texts(tab, ".place h2") == [name]
@@ -43,9 +43,9 @@ test "a count shows in the tray, in words and on the map, and can't be paid for 
 
   // 40 of 150 is 26.7%, and 14 is 9.3%.
   expect texts(tab, ".reading dd") == ["27%", "40 stones", "10%", "14–15 stones", "63%"]
-  expect [".blue", ".red", ".gray"].map(kind => count(tab, ".tray {kind}")) == [27, 10, 63]
+  expect [".blue", ".red", ".gray"].map(kind => how_many(tab, ".tray {kind}")) == [27, 10, 63]
   expect texts(tab, "#place-52 .share text") == ["27%", "10%"]
-  expect texts(tab, ".stops strong") == ["9 stops left"] and count(tab, ".pips .spent") == 1
+  expect texts(tab, ".stops strong") == ["9 stops left"] and how_many(tab, ".pips .spent") == 1
   expect not tab.is_visible("Count stones here")
 }
 
@@ -66,7 +66,7 @@ test "a count with none of a color clears the valleys above it of that color" {
   expect texts(tab, ".reading dd") == ["8%", "14–15 stones", "0%", "none upstream", "92%"]
 
   // Cairn, Dove and Kite would shed at least 18, which is too many for red, and for blue here.
-  expect (count(tab, ".arc.blue"), count(tab, ".arc.red")) == (29, 25)
+  expect (how_many(tab, ".arc.blue"), how_many(tab, ".arc.red")) == (29, 25)
   count_at(tab, "Birch to Crow")
   expect texts(tab, ".cleared .name") == ["Birch", "Cairn", "Crow", "Kite"]
 }
@@ -86,28 +86,30 @@ test "flags can be planted, changed and taken back, but there are only so many" 
   flag(tab, "Owl", "red")
   flag(tab, "Elk", "blue")
   expect texts(tab, ".flags li") == ["Elk", "Blue?", "Owl"]
-  expect count(tab, "#place-8 .pennant.blue") == 1 and count(tab, "#place-19 .pennant.red") == 1
+  expect how_many(tab, "#place-8 .pennant.blue") == 1
+    and how_many(tab, "#place-19 .pennant.red") == 1
   expect tab.is_disabled("Flag red")
   expect texts(tab, ".stuck") == ["No red flags left. To move one, take it back from its valley."]
 
   tab.click("Red flag in Owl")
   tab.click("Flag blue")
   flag(tab, "Elk", "blue")
-  expect texts(tab, ".flags li") == ["Owl", "Blue?", "Red?"] and count(tab, ".pennant") == 1
+  expect texts(tab, ".flags li") == ["Owl", "Blue?", "Red?"] and how_many(tab, ".pennant") == 1
 }
 
 test "the right flags win, and only then does the map show the outcrops" {
   tab = open_tab("/")
   count_at(tab, "Jay")
   expect texts(tab, "#place-13 .share.blue") == ["50%"]
-  expect count(tab, ".outcrop") == 0 and count(tab, ".sums") == 0
+  expect how_many(tab, ".outcrop") == 0 and how_many(tab, ".sums") == 0
   win(tab)
   expect tab.is_focused(css("#verdict")) and texts(tab, "#verdict") == ["You found every outcrop!"]
   expect texts(tab, ".effort") == ["You made 1 stop, with no help. The guide would have made 7."]
   expect texts(tab, ".sources small")
     == ["fair blue, 15 a century", "small red, 14 a century", "rich blue, 40 a century"]
-  expect count(tab, "#place-13 .outcrop.blue, #place-26 .outcrop.red, #place-28 .outcrop.blue") == 3
-  expect count(tab, ".outcrop") == 3
+  expect how_many(tab, "#place-13 .outcrop.blue, #place-26 .outcrop.red, #place-28 .outcrop.blue")
+    == 3
+  expect how_many(tab, ".outcrop") == 3
 
   // A richer outcrop is drawn larger.
   sizes = [26, 13, 28].map(valley => {
@@ -129,7 +131,7 @@ test "a flag of the wrong color misses" {
   expect texts(tab, "#verdict") == ["You found 1 of 3 outcrops"]
   expect texts(tab, ".sources .link") == ["Jay", "Vole", "Yarrow"]
   expect texts(tab, ".sources .badge") == ["Found", "Missed", "Missed"]
-  expect count(tab, ".pennant.wrong") == 2
+  expect how_many(tab, ".pennant.wrong") == 2
 }
 
 test "revealing with flags in hand asks first" {
@@ -138,9 +140,8 @@ test "revealing with flags in hand asks first" {
   tab.click("Reveal the outcrops")
   expect tab.is_visible("You still have 2 flags to plant.")
   tab.click("Keep looking")
-  expect count(tab, ".outcrop") == 0
-  tab.click("Reveal the outcrops")
-  tab.click("Reveal anyway")
+  expect how_many(tab, ".outcrop") == 0
+  reveal_early(tab)
   expect texts(tab, "#verdict") == ["The outcrops got away"]
 }
 
@@ -153,7 +154,7 @@ test "afterward, each junction shows its sums" {
   expect texts(tab, ".sums dd") == ["15 + 40 = 55", "0 + 14 = 14", "535 + 686 = 1,221"]
   expect texts(tab, ".inlets") == ["The sums add Dove to Kite + Lark to Yarrow."]
   pick(tab, "Yarrow")
-  expect texts(tab, ".sums dd") == ["40", "0", "10"] and count(tab, ".tray .blue") == 80
+  expect texts(tab, ".sums dd") == ["40", "0", "10"] and how_many(tab, ".tray .blue") == 80
 }
 
 test "the notebook lists each count, sorts, and leads back to its place" {

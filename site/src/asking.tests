@@ -1,12 +1,11 @@
 import random
 import test_tabs { BrowserTab, open_blank_tab, open_tab }
-import ./playing { count_at, flag, messages, set_out, texts }
+import ./playing { count_at, flag, messages, reveal_early, set_out, texts }
 
 with test_tabs
 
 fn verdict(tab: BrowserTab) -> Text {
-  tab.click("Reveal the outcrops")
-  tab.click("Reveal anyway")
+  reveal_early(tab)
   texts(tab, ".effort")[0]
 }
 

@@ -1,5 +1,5 @@
 import test_tabs { BrowserTab, open_tab }
-import ./playing { count_at, flag, pick, texts, win }
+import ./playing { count_at, flag, pick, reveal_early, texts, win }
 
 with test_tabs
 
@@ -55,8 +55,7 @@ test "the verdict has no line for a color that was found, or that had a flag in 
 
   flag(early, "Owl", "blue")
   flag(early, "Vole", "red")
-  early.click("Reveal the outcrops")
-  early.click("Reveal anyway")
+  reveal_early(early)
   expect texts(early, "#verdict, .fit") == ["You found 1 of 3 outcrops"]
 }
 

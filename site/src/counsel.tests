@@ -1,5 +1,5 @@
 import test_tabs { css, open_tab }
-import ./playing { count, count_at, flag, spot_of, texts, win }
+import ./playing { count_at, flag, how_many, spot_of, texts, win }
 
 with test_tabs
 
@@ -13,17 +13,17 @@ test "following the guide finds every outcrop" {
     tab.click("Count stones here")
 
     // Her advice was about the old notebook, so it goes.
-    expect count(tab, ".saying, .fan, .beacon") == 0
+    expect how_many(tab, ".saying, .fan, .beacon") == 0
   }
 
   tab.click("Ask the guide")
   expect texts(tab, ".saying")
     == ["Only one answer fits your counts: blue in Jay and Yarrow; red in Vole."]
-  expect count(tab, ".fan") == 3 and count(tab, ".fan.red[data-valley=Vole]") == 1
+  expect how_many(tab, ".fan") == 3 and how_many(tab, ".fan.red[data-valley=Vole]") == 1
   win(tab)
   expect texts(tab, ".effort")
     == ["You made 7 stops, and asked the guide 8 times. Alone, she’d have made 7."]
-  expect count(tab, ".fan") == 0 and not tab.is_visible("Ask the guide")
+  expect how_many(tab, ".fan") == 0 and not tab.is_visible("Ask the guide")
 }
 
 test "the guide's odds are the ones that the counts leave" {
@@ -41,7 +41,7 @@ test "the guide's odds are the ones that the counts leave" {
   other.click("Ask the guide")
   expect texts(other, ".saying")[0]
     .ends_with("Blue is about 50% likely there, and red is ruled out.")
-  expect count(other, ".fan.blue") == 3 and count(other, ".fan[data-valley=Kite]") == 0
+  expect how_many(other, ".fan.blue") == 3 and how_many(other, ".fan[data-valley=Kite]") == 0
   for (valley, radius) in [("Yarrow", 45), ("Ibex", 36), ("Jay", 36)] {
     fan = other.attribute(css(".fan[data-valley={valley}]"), "transform")
     expect fan == "translate({spot_of(other, valley)}) scale({radius})"
@@ -75,7 +75,7 @@ test "with no stops left, the guide can only guess" {
   for valley in texts(tab, ".head .name")[..10] { count_at(tab, valley) }
   tab.click("Ask the guide")
   expect texts(tab, ".saying")[0].starts_with("With no stops left, I’d guess blue in ")
-  expect count(tab, ".beacon") == 0 and texts(tab, ".place h2") == ["Fox"]
+  expect how_many(tab, ".beacon") == 0 and texts(tab, ".place h2") == ["Fox"]
 }
 
 fn last_guess(number: Int, places: Str) -> Text {

@@ -1,6 +1,6 @@
 import test_tabs { css, open_tab, wait }
 import ./playing {
-  count, count_at, cross_off, crossed, flag, pick, ranges_at, set_out, texts, valleys_with, win,
+  count_at, cross_off, crossed, flag, how_many, pick, ranges_at, set_out, texts, valleys_with, win,
 }
 
 with test_tabs
@@ -17,7 +17,7 @@ test "crossing off acts on the arcs above a place, and rubs out only when all ar
   ]
   for (place, valleys, is_pressed) in steps {
     cross_off(tab, place, "red")
-    expect crossed(tab, "red") == valleys and count(tab, ".cross") == valleys.size
+    expect crossed(tab, "red") == valleys and how_many(tab, ".cross") == valleys.size
     expect tab.attribute("Cross off red", "aria-pressed") == is_pressed
   }
 
@@ -60,7 +60,7 @@ test "a game of nothing but crosses is saved and shared, and the guide pays them
   (tab, plain) = (open_tab("/"), open_tab("/", browser: "plain"))
   cross_off(tab, "The foot", "blue")
   set_out(tab, "12", "Trek")
-  expect count(tab, ".cross") == 0
+  expect how_many(tab, ".cross") == 0
   set_out(tab, "9", "Trek")
   tab.reload()
   for it in [tab, open_tab("/")] { expect crossed(it, "blue").size == 30 }
@@ -69,11 +69,11 @@ test "a game of nothing but crosses is saved and shared, and the guide pays them
   expect texts(tab, ".saying") == [
     "Lark to Yarrow should tell us the most. Blue is about 72% likely there, and red is about 55% likely.",
   ]
-  expect count(tab, ".fan") == count(plain, ".fan") > 0
+  expect how_many(tab, ".fan") == how_many(plain, ".fan") > 0
   for color in ["blue", "red"] {
     for valley in valleys_with(plain, ".arc.{color}") {
       fan = ".fan.{color}[data-valley={valley}]"
-      if count(plain, fan) == 0 { continue }
+      if how_many(plain, fan) == 0 { continue }
       expect tab.attribute(css(fan), "transform") == plain.attribute(css(fan), "transform")
     }
   }
@@ -90,7 +90,7 @@ test "a flag rubs out its cross for good, and crosses cost nothing and go at the
 
   saved = tab.stored(:local, "journal")
   for key in ["shift+b", "shift+r"] { tab.press(key) }
-  expect count(tab, ".arc, .cross, [aria-description]") == 0
+  expect how_many(tab, ".arc, .cross, [aria-description]") == 0
     and not tab.is_visible("Cross off blue")
   expect tab.stored(:local, "journal") == saved
 }
@@ -102,7 +102,7 @@ test "the keys cross off as the buttons do, and plant no flag" {
   pick(tab, "Jay")
   tab.press("shift+b")
   expect (crossed(tab, "blue"), crossed(tab, "red")) == (["Ibex", "Kite"], ["Ibex", "Jay"])
-  expect count(tab, ".pennant") == 0
+  expect how_many(tab, ".pennant") == 0
 }
 
 test "two tabs take up each other's crosses, even if one didn't hear of them" {

@@ -1,5 +1,5 @@
 import test_tabs { BrowserTab, css, open_blank_tab, open_tab, wait }
-import ./playing { count_at, messages, notebook, set_out }
+import ./playing { count_at, messages, notebook, reveal_early, set_out }
 
 with test_tabs
 
@@ -127,10 +127,7 @@ fn misspelled(key: Str, is_revealed: Bool = false) -> BrowserTab {
   tab = open_tab("/")
   tab.set_frame_rate(1)
   count_at(tab, "Jay")
-  if is_revealed {
-    for button in ["Reveal the outcrops", "Reveal anyway"] { tab.click(button) }
-  }
-
+  if is_revealed { reveal_early(tab) }
   set_out(tab, "12", "Trek")
   count_at(tab, "Owl")
   (before, after) = (tab.stored(:local, "journal") else "").cut_text(key)

@@ -2,7 +2,7 @@ import json
 import random { Rng }
 import test_tabs { BrowserTab, css, open_tab, wait }
 import ./journal { Journal, Moves }
-import ./playing { count_at, flag, notebook, pick, set_out, texts }
+import ./playing { count_at, flag, notebook, pick, reveal_early, set_out, texts }
 
 with test_tabs
 
@@ -56,10 +56,7 @@ fn play(tab: BrowserTab, moves: [Move]) {
       :count_owl | :count_jay => click_if_shown(tab, "Count stones here")
       :flag_jay => click_if_shown(tab, "Flag blue")
       :ask => click_if_shown(tab, "Ask the guide")
-      :reveal => {
-        click_if_shown(tab, "Reveal the outcrops")
-        click_if_shown(tab, "Reveal anyway")
-      }
+      :reveal => if tab.is_visible("Reveal the outcrops") { reveal_early(tab) }
       :go_to_9 => set_out(tab, "9", "Stroll")
       :go_to_12 => set_out(tab, "12", "Stroll")
     }

@@ -1,6 +1,6 @@
 import test_tabs { BrowserTab, css, open_tab }
 import ./keys
-import ./playing { count, pick, texts, win }
+import ./playing { how_many, pick, texts, win }
 
 with test_tabs
 
@@ -33,14 +33,14 @@ test "from the first valley only Right leads to another, and not with Alt" {
 test "letters count, flag and ask, but do no more than the buttons can" {
   tab = open_tab("/")
   for key in ["c", "b"] { tab.press(key) }
-  expect texts(tab, ".stops strong") == ["10 stops left"] and count(tab, ".pennant") == 0
+  expect texts(tab, ".stops strong") == ["10 stops left"] and how_many(tab, ".pennant") == 0
   pick(tab, "Jay")
   for key in ["c", "c", "r"] { tab.press(key) }
   expect texts(tab, ".stops strong, .planted.red") == ["9 stops left", "Jay"]
   tab.press("b")
   expect texts(tab, ".planted.blue") == ["Jay"]
   tab.press("g")
-  expect count(tab, ".saying") == 1
+  expect how_many(tab, ".saying") == 1
 }
 
 test "letters do nothing under a dialog, or once the game is over" {
@@ -49,11 +49,11 @@ test "letters do nothing under a dialog, or once the game is over" {
   tab.click("How to play")
   tab.press("c")
   tab.click("Back to the ice")
-  expect texts(tab, ".stops strong") == ["10 stops left"] and count(tab, ".first-step") == 1
+  expect texts(tab, ".stops strong") == ["10 stops left"] and how_many(tab, ".first-step") == 1
 
   win(tab)
   tab.press("g")
-  expect count(tab, ".fan, .first-step") == 0
+  expect how_many(tab, ".fan, .first-step") == 0
 }
 
 test "Enter after asking the guide keeps her stop" {

@@ -1,5 +1,5 @@
 import test_tabs { BrowserTab, css, open_blank_tab }
-import ./playing { count, count_at, cross_off, flag, messages, pick, texts, valleys_with }
+import ./playing { count_at, cross_off, flag, how_many, messages, pick, texts, valleys_with }
 
 with test_tabs
 
@@ -17,7 +17,7 @@ fn crowded_laptop() -> BrowserTab {
     + `"flags": ["blue", "blue", "blue", "red", "red"]}`
   tab.store(:local, "journal", `{"games": [7, ` + survey + "]}")
   tab.visit("/?glacier=0")
-  expect messages(tab).size == 2 and count(tab, ".fit") == 2
+  expect messages(tab).size == 2 and how_many(tab, ".fit") == 2
   tab
 }
 
@@ -89,6 +89,6 @@ test "Undo covers no words, and stays under the finger whichever place it select
     expect tab.bounding_boxes(css(".place hgroup > *")).all(words => not words.overlaps(button))
   }
 
-  expect count(tab, ".pennant, .cross") == 0 and not tab.overflows_horizontally(css("html"))
+  expect how_many(tab, ".pennant, .cross") == 0 and not tab.overflows_horizontally(css("html"))
   expect shows_whole(tab, ".chart", F64(height)) and shows_whole(tab, ".undo", F64(height))
 }

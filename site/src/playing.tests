@@ -14,7 +14,8 @@ pub fn count_at(tab: BrowserTab, place: Str) {
 
 pub fn texts(tab: BrowserTab, selector: Str) -> List<Text> { tab.texts(css(selector)) }
 
-pub fn count(tab: BrowserTab, selector: Str) -> Int { tab.count(css(selector)) }
+// How many elements match.
+pub fn how_many(tab: BrowserTab, selector: Str) -> Int { tab.count(css(selector)) }
 
 // The stops that are left, and then the places that have been counted.
 pub fn notebook(tab: BrowserTab) -> List<Text> { texts(tab, ".stops strong, .log td .link") }
@@ -62,6 +63,12 @@ pub fn plant_all(tab: BrowserTab) {
 pub fn win(tab: BrowserTab) {
   plant_all(tab)
   tab.click("Reveal the outcrops")
+}
+
+// Reveals the outcrops with flags still in hand, which the page asks about first.
+pub fn reveal_early(tab: BrowserTab) {
+  tab.click("Reveal the outcrops")
+  tab.click("Reveal anyway")
 }
 
 pub fn set_out(tab: BrowserTab, number: Str, level: Str) {

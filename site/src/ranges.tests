@@ -1,5 +1,5 @@
 import test_tabs { BrowserTab, open_tab }
-import ./playing { count, count_at, pick, ranges_at, texts, valleys_with }
+import ./playing { count_at, how_many, pick, ranges_at, reveal_early, texts, valleys_with }
 
 with test_tabs
 
@@ -13,7 +13,7 @@ test "the count at the foot already gives every place a range" {
   expect texts(tab, ".ranges dt") == ["Blue, by the sums", "Red, by the sums"]
   expect ranges_at(tab, "Lark to Yarrow") == ["0–71", "0–17"]
   expect ranges_at(tab, "Vole") == ["none, 14, 35 or 56", "none or 14"]
-  expect without_red_arc(tab) == ["Cairn", "Dove", "Kite"] and count(tab, ".arc") == 57
+  expect without_red_arc(tab) == ["Cairn", "Dove", "Kite"] and how_many(tab, ".arc") == 57
   expect texts(tab, ".stops strong") == ["10 stops left"]
 }
 
@@ -24,7 +24,7 @@ test "a count narrows the ranges above, beside and below it, but no reading" {
   expect ranges_at(tab, "The foot") == ["54–71", "8–17"]
   expect texts(tab, ".reading .red dd") == ["1%", "1–17 stones"]
   expect texts(tab, ".log .red") == ["(1–17) 1%", "(8–14) 2%"]
-  expect ranges_at(tab, "Vole")[0] == "none, 14 or 35" and count(tab, ".arc.red") == 13
+  expect ranges_at(tab, "Vole")[0] == "none, 14 or 35" and how_many(tab, ".arc.red") == 13
 
   count_at(tab, "Jay")
   expect texts(tab, ".ranges dd") == ["15", "none"]
@@ -39,11 +39,10 @@ test "the sums can settle a valley that hasn't been counted, and go at the revea
   count_at(tab, "Wolf")
   expect ranges_at(tab, "Vole") == ["none", "14"] and valleys_with(tab, ".arc.red") == ["Vole"]
 
-  tab.click("Reveal the outcrops")
-  tab.click("Reveal anyway")
+  reveal_early(tab)
   expect texts(tab, ".effort") == ["You made 2 stops, with no help. The guide would have made 7."]
   pick(tab, "Vole")
-  expect count(tab, ".ranges, .arc, .fit") == 0
+  expect how_many(tab, ".ranges, .arc, .fit") == 0
 }
 
 test "How to play works a subtraction, and gives the keys for crossing off" {

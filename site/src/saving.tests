@@ -1,7 +1,7 @@
 import test_tabs { BrowserTab, open_blank_tab, open_tab, wait }
 import ./playing {
-  count, count_at, cross_off, flag, messages, notebook, pick, plant_all, set_out, texts,
-  valleys_with, win,
+  count_at, cross_off, flag, how_many, messages, notebook, pick, plant_all, reveal_early, set_out,
+  texts, valleys_with, win,
 }
 
 with test_tabs
@@ -12,8 +12,7 @@ test "a game is still there after a reload" {
   flag(tab, "Jay", "blue")
   tab.click("Ask the guide")
   tab.reload()
-  expect texts(tab, ".stops strong") == ["9 stops left"]
-  expect texts(tab, ".log td .link") == ["The foot", "Jay"]
+  expect notebook(tab) == ["9 stops left", "The foot", "Jay"]
   expect texts(tab, ".flags li") == ["Jay", "Blue?", "Red?"]
 
   flag(tab, "Jay", "blue")
@@ -30,7 +29,7 @@ test "two tabs on one game share its stops and flags" {
   flag(one, "Elk", "red")
   wait(1s)
   for tab in [one, other] {
-    expect texts(tab, ".log td .link") == ["The foot", "Jay", "Owl"]
+    expect notebook(tab) == ["8 stops left", "The foot", "Jay", "Owl"]
     expect texts(tab, ".flags .planted") == ["Elk"]
   }
 }
@@ -39,10 +38,10 @@ test "a link opens its own puzzle, and leaves another game as it was" {
   tab = open_tab("/")
   count_at(tab, "Jay")
   linked = open_tab("/?glacier=12&level=stroll")
-  expect texts(linked, ".flags li") == ["Blue?", "Red?"] and count(linked, ".tag") == 1
+  expect texts(linked, ".flags li") == ["Blue?", "Red?"] and how_many(linked, ".tag") == 1
   count_at(linked, "Owl")
   tab.reload()
-  expect texts(tab, ".log td .link") == ["The foot", "Jay"]
+  expect notebook(tab) == ["9 stops left", "The foot", "Jay"]
   expect open_tab("/").address() == "/?glacier=12&level=stroll"
 }
 
@@ -64,8 +63,7 @@ test "a link opens the outcrops that it always did" {
     ("glacier=99999", "Cairn Elk Quartz"),
   )
   tab = open_tab("/?{query}")
-  tab.click("Reveal the outcrops")
-  tab.click("Reveal anyway")
+  reveal_early(tab)
   expect texts(tab, ".sources .link").join(" ") == valleys
 }
 
@@ -78,9 +76,9 @@ test "a game that the first version saved opens as it was left" {
       + `"flags": [null, null, null, null, null, null, null, "red"], "is_over": false}]}`,
   )
   tab.visit("/")
-  expect texts(tab, ".log td .link") == ["The foot", "Hare", "Ibex to Kite"]
+  expect notebook(tab) == ["7 stops left", "The foot", "Hare", "Ibex to Kite"]
   expect texts(tab, ".log .blue strong") == ["1%", "20%", "0%"]
-  expect texts(tab, ".stops strong, .flags li") == ["7 stops left", "Blue?", "Echo"]
+  expect texts(tab, ".flags li") == ["Blue?", "Echo"]
 
   flag(tab, "Hare", "blue")
   tab.click("Reveal the outcrops")
@@ -105,7 +103,7 @@ test "a tab that missed the end of a game can't reopen it" {
   set_time_limit(120s)
   tab = left_behind(other => win(other))
   tab.click(each("Flag red", "Count stones here", "Ask the guide"))
-  expect texts(tab, "#verdict") == ["You found every outcrop!"] and count(tab, ".fan") == 0
+  expect texts(tab, "#verdict") == ["You found every outcrop!"] and how_many(tab, ".fan") == 0
   tab.reload()
   expect texts(tab, "#verdict") == ["You found every outcrop!"]
   expect texts(tab, ".effort")[0].starts_with("You made 0 stops, with no help.")
@@ -123,7 +121,7 @@ test "a tab that missed a count doesn't give its stop back" {
   tab = left_behind(other => count_at(other, "Owl"))
   tab.click("Count stones here")
   tab.reload()
-  expect texts(tab, ".log td .link") == ["The foot", "Owl", "Jay"]
+  expect notebook(tab) == ["8 stops left", "The foot", "Owl", "Jay"]
 }
 
 test "a tab that missed another game's moves takes them up when it sets out for that game" {
@@ -133,7 +131,7 @@ test "a tab that missed another game's moves takes them up when it sets out for 
   })
 
   set_out(tab, "9", "Stroll")
-  expect texts(tab, ".log td .link") == ["The foot", "Owl"]
+  expect notebook(tab) == ["8 stops left", "The foot", "Owl"]
 }
 
 test "a game goes on when nothing can be saved" {
@@ -167,7 +165,7 @@ test "a count isn't rubbed out by a save that crossed it" {
   count_at(tab, "Jay")
   tab.store(:local, "journal", older)
   wait(1s)
-  expect texts(tab, ".stops strong, .log td .link") == ["8 stops left", "The foot", "Owl", "Jay"]
+  expect notebook(tab) == ["8 stops left", "The foot", "Owl", "Jay"]
 }
 
 test "a finished game isn't reopened by a save that crossed its end" {
@@ -219,7 +217,7 @@ test "two tabs that count at the same moment both end up with both counts" {
   wait(1s)
   expect other.stored(:local, "journal") == one.stored(:local, "journal")
   for tab in [one, other] {
-    expect texts(tab, ".stops strong, .log td .link") == ["8 stops left", "The foot", "Jay", "Owl"]
+    expect notebook(tab) == ["8 stops left", "The foot", "Jay", "Owl"]
   }
 }
 

@@ -1,5 +1,5 @@
 import test_tabs { css, open_tab, wait }
-import ./playing { count, count_at, flag, pick, set_out, texts, win }
+import ./playing { count_at, flag, how_many, pick, set_out, texts, win }
 
 with test_tabs
 
@@ -11,7 +11,7 @@ test "another glacier starts clean, and the old one waits as it was" {
   set_out(tab, "12", "Survey")
   expect tab.address() == "/?glacier=12&level=survey"
   expect texts(tab, ".goal b, .stops strong") == ["3 blue outcrops", "2 red", "12 stops left"]
-  expect texts(tab, ".place h2") == ["The foot"] and count(tab, ".pennant, .fan, dialog") == 0
+  expect texts(tab, ".place h2") == ["The foot"] and how_many(tab, ".pennant, .fan, dialog") == 0
 
   set_out(tab, "9", "Trek")
   expect texts(tab, ".stops strong, .flags .planted") == ["9 stops left", "Jay"]
@@ -37,7 +37,7 @@ test "going on to the next glacier stops the descent" {
   wait(1s)
   expect tab.address() != "/?glacier=9&level=trek" and tab.address().ends_with("trek")
   expect texts(tab, ".stops strong") == ["10 stops left"]
-  expect count(tab, ".riding, .outcrop, .timeline") == 0
+  expect how_many(tab, ".riding, .outcrop, .timeline") == 0
   pick(tab, "Jay")
   expect tab.is_enabled("Count stones here")
 }

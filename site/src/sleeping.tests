@@ -1,6 +1,8 @@
 // What a tab does on finding that its game is no longer saved.
 import test_tabs { BrowserTab, open_blank_tab, open_tab, wait }
-import ./playing { count, count_at, cross_off, crossed, flag, notebook, set_out, valleys_with }
+import ./playing {
+  count_at, cross_off, crossed, flag, how_many, notebook, reveal_early, set_out, valleys_with,
+}
 
 with test_tabs
 
@@ -21,14 +23,14 @@ test "crosses that were undone stay gone, though their game was left while a tab
   first = open_tab("/")
   cross_off(first, "The foot", "blue")
   second = second_tab(first)
-  expect count(second, ".cross") == 30
+  expect how_many(second, ".cross") == 30
   first.click("Undo")
   set_out(first, "12", "Trek")
   sleep_through(second, first)
 
   count_at(second, "Owl")
   second.reload()
-  expect count(second, ".cross") == 0 and notebook(second) == ["9 stops left", "The foot", "Owl"]
+  expect how_many(second, ".cross") == 0 and notebook(second) == ["9 stops left", "The foot", "Owl"]
 }
 
 test "a flag that was taken back stays gone from the page that Back returns to" {
@@ -41,7 +43,7 @@ test "a flag that was taken back stays gone from the page that Back returns to" 
 
   count_at(tab, "Owl")
   tab.reload()
-  expect count(tab, ".pennant") == 0 and notebook(tab) == ["9 stops left", "The foot", "Owl"]
+  expect how_many(tab, ".pennant") == 0 and notebook(tab) == ["9 stops left", "The foot", "Owl"]
 }
 
 test "a game with a count keeps its flag when storage is cleared" {
@@ -61,13 +63,14 @@ test "once its saved copy has gone, a game of only marks loses them, and any oth
   tab.set_frame_rate(1)
   flag(tab, "Jay", "blue")
   cross_off(tab, "Elk", "blue")
-  buttons: List<Str> = each([], ["Ask the guide"], ["Reveal the outcrops", "Reveal anyway"])
-  for button in buttons { tab.click(button) }
+  then = each("nothing", "ask", "reveal")
+  if then == "ask" { tab.click("Ask the guide") }
+  if then == "reveal" { reveal_early(tab) }
   journal: Str? = each(none, `{"games": [{"puzzle": {"number": 12, "level": "trek"}}]}`)
   tab.store(:local, "journal", journal)
   wait(1s)
-  expect valleys_with(tab, ".pennant") == if buttons.is_empty() { [] } else { ["Jay"] }
-  expect crossed(tab, "blue") == if buttons == ["Ask the guide"] { ["Elk"] } else { [] }
+  expect valleys_with(tab, ".pennant") == if then == "nothing" { [] } else { ["Jay"] }
+  expect crossed(tab, "blue") == if then == "ask" { ["Elk"] } else { [] }
 }
 
 test "a flag that couldn't be saved stands, though another tab saves without it" {

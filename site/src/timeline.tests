@@ -1,6 +1,6 @@
 import test_tabs { BrowserTab, css, open_tab, wait }
 import ./land/atlas { Atlas }
-import ./playing { count, spot_of, texts, win }
+import ./playing { how_many, spot_of, texts, win }
 
 with test_tabs
 
@@ -55,7 +55,7 @@ test "once the ice is full, a century brings the foot's whole load" {
   expect dots(tab, ".heap .blue-stones") * 5 == after[0]
   expect dots(tab, ".heap .blue-stones") + dots(tab, ".riding .blue-stones") == 77
   expect dots(tab, ".heap .red-stones") + dots(tab, ".riding .red-stones") == 20
-  expect (count(tab, ".trail.blue"), count(tab, ".trail.red")) == (2, 1)
+  expect (how_many(tab, ".trail.blue"), how_many(tab, ".trail.red")) == (2, 1)
   expect (tab.attribute(css(".trail.red"), "d") else "").starts_with("M{spot_of(tab, "Vole")}Q")
 }
 
@@ -84,7 +84,7 @@ test "a boulder on the page moves away from its outcrop, year by year" {
 test "the rubble at the start has the shares of the count at the foot" {
   tab = open_tab("/")
   expect ["blue", "red", "plain"].map(kind => dots(tab, ".rubble .{kind}-stones")) == [36, 9, 855]
-  expect count(tab, ".trail, .riding") == 0
+  expect how_many(tab, ".trail, .riding") == 0
 }
 
 test "with reduced motion, the descent waits at its end" {

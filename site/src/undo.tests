@@ -1,6 +1,7 @@
 import test_tabs { BrowserTab, css, open_tab, wait }
 import ./playing {
-  count, count_at, cross_off, crossed, flag, pick, set_out, texts, valleys_with, win,
+  count_at, cross_off, crossed, flag, how_many, pick, reveal_early, set_out, texts, valleys_with,
+  win,
 }
 
 with test_tabs
@@ -38,21 +39,21 @@ test "Undo takes back a stray Cross off, leaves the crosses before it, and selec
   expect crossed(tab, "blue").size == 30
   pick(tab, "Jay")
   expect undo(tab) == "The foot" and crossed(tab, "blue") == alder_to_crow
-  expect undo(tab) == "Alder to Crow" and count(tab, ".cross") == 0 and tab.is_disabled("Undo")
+  expect undo(tab) == "Alder to Crow" and how_many(tab, ".cross") == 0 and tab.is_disabled("Undo")
 }
 
 test "Undo brings back a flag that was replaced, and a cross that a flag rubbed out" {
   tab = open_tab("/")
   cross_off(tab, "Jay", "blue")
   for color in ["blue", "red"] { flag(tab, "Jay", color) }
-  expect flagged(tab, "red") == ["Jay"] and count(tab, ".cross") == 0
+  expect flagged(tab, "red") == ["Jay"] and how_many(tab, ".cross") == 0
   expect texts(tab, ".fit") == ["Red fits every count."]
 
   tab.click("Undo")
-  expect flagged(tab, "blue") == ["Jay"] and count(tab, ".cross, .fit") == 0
+  expect flagged(tab, "blue") == ["Jay"] and how_many(tab, ".cross, .fit") == 0
   expect texts(tab, ".flags li") == ["Jay", "Blue?", "Red?"]
   tab.click("Undo")
-  expect count(tab, ".pennant") == 0 and crossed(tab, "blue") == ["Jay"]
+  expect how_many(tab, ".pennant") == 0 and crossed(tab, "blue") == ["Jay"]
 }
 
 test "the flags' lines follow Undo" {
@@ -69,13 +70,13 @@ test "Undo is free, and leaves the guide's words and fans up" {
   flag(tab, "Tarn", "blue")
   tab.click("Ask the guide")
   shown = fans(tab)
-  expect undo(tab) == "Tarn" and count(tab, ".pennant") == 0
+  expect undo(tab) == "Tarn" and how_many(tab, ".pennant") == 0
   expect texts(tab, ".saying") == [
     "Lark to Yarrow should tell us the most. Blue is about 72% likely there, and red is about 55% likely.",
   ]
-  expect fans(tab) == shown and count(tab, ".fan") == shown.size > 0
+  expect fans(tab) == shown and how_many(tab, ".fan") == shown.size > 0
 
-  for button in ["Reveal the outcrops", "Reveal anyway"] { tab.click(button) }
+  reveal_early(tab)
   expect texts(tab, ".effort")[0].starts_with("You made 0 stops, and asked the guide once.")
 }
 
@@ -84,7 +85,7 @@ test "Undo goes back past a count, which stays, and puts no cross where the arc 
   for _ in 0..2 { cross_off(tab, "Ibex to Kite", "blue") }
   cross_off(tab, "Kite", "blue")
   count_at(tab, "Kite")
-  expect undo(tab) == "Kite" and count(tab, ".cross") == 0
+  expect undo(tab) == "Kite" and how_many(tab, ".cross") == 0
   expect undo(tab) == "Ibex to Kite" and crossed(tab, "blue") == ["Ibex", "Jay"]
   tab.reload()
   expect crossed(tab, "blue") == ["Ibex", "Jay"] and texts(tab, ".stops strong") == ["9 stops left"]
@@ -97,12 +98,14 @@ test "what Undo does is saved and shared, but the presses are this tab's until i
   tab.click("Undo")
   wait(1s)
   for it in [tab, other] {
-    expect flagged(it, "red") == ["Vole"] and count(it, ".cross") == 0
+    expect flagged(it, "red") == ["Vole"] and how_many(it, ".cross") == 0
   }
 
   expect tab.is_enabled("Undo") and other.is_disabled("Undo")
   tab.reload()
-  expect flagged(tab, "red") == ["Vole"] and count(tab, ".cross") == 0 and tab.is_disabled("Undo")
+  expect flagged(tab, "red") == ["Vole"]
+    and how_many(tab, ".cross") == 0
+    and tab.is_disabled("Undo")
 }
 
 test "setting out for the puzzle that's open keeps the presses, and another level drops them" {
@@ -130,7 +133,7 @@ test "two tabs that play by turns each take back just their own presses" {
 
   expect undo(other) == "Vole" and undo(other) == "Ibex to Kite"
   wait(1s)
-  for tab in [one, other] { expect count(tab, ".pennant, .cross") == 0 }
+  for tab in [one, other] { expect how_many(tab, ".pennant, .cross") == 0 }
 }
 
 // Makes some moves in another tab, which this one doesn't hear of.
@@ -164,10 +167,7 @@ test "Undo plants no flag that another tab has used, and the place's card says w
 test "a tab that missed the end of a game can't undo anything in it" {
   tab = open_tab("/")
   flag(tab, "Jay", "blue")
-  behind_its_back(tab, other => {
-    for button in ["Reveal the outcrops", "Reveal anyway"] { other.click(button) }
-  })
-
+  behind_its_back(tab, other => reveal_early(other))
   saved = tab.stored(:local, "journal")
   tab.click("Undo")
   expect texts(tab, "#verdict") == ["You found 1 of 3 outcrops"] and not tab.is_visible("Undo")
@@ -184,7 +184,7 @@ test "an Undo that failed to save is saved by the next move, beside another tab'
   cross_off(open_tab("/"), "Elk", "blue")
   count_at(tab, "Yarrow")
   tab.reload()
-  expect crossed(tab, "blue") == ["Elk", "Ibex", "Jay", "Kite"] and count(tab, ".pennant") == 0
+  expect crossed(tab, "blue") == ["Elk", "Ibex", "Jay", "Kite"] and how_many(tab, ".pennant") == 0
 }
 
 test "the key brings back crosses that were rubbed out, once for each time that it's pressed" {
@@ -192,14 +192,14 @@ test "the key brings back crosses that were rubbed out, once for each time that 
   key = each("ctrl+z", "meta+z")
   for place in ["Alder to Crow", "The foot", "The foot"] { cross_off(tab, place, "blue") }
   for other in ["z", "ctrl+shift+z", "ctrl+y"] { tab.press(other) }
-  expect count(tab, ".cross") == 0
+  expect how_many(tab, ".cross") == 0
   tab.press(key)
   expect crossed(tab, "blue").size == 30
   tab.press(key)
   expect crossed(tab, "blue") == alder_to_crow
   flag(tab, "Jay", "blue")
   for _ in 0..2 { tab.press(key) }
-  expect count(tab, ".pennant, .cross") == 0
+  expect how_many(tab, ".pennant, .cross") == 0
 }
 
 test "a key that changed nothing isn't a press to take back" {
@@ -223,9 +223,9 @@ test "presses by key are taken back too, and on the map the focus follows" {
   tab.focus(css("#place-58"))
   for key in ["shift+b", "up", "right", "b", "left", "ctrl+z"] { tab.press(key) }
   expect texts(tab, ".place h2") == ["Zephyr"] and tab.is_focused(css("#place-29"))
-  expect count(tab, ".pennant") == 0 and crossed(tab, "blue").size == 30
+  expect how_many(tab, ".pennant") == 0 and crossed(tab, "blue").size == 30
   tab.press("ctrl+z")
-  expect count(tab, ".cross") == 0 and tab.is_focused(css("#place-58"))
+  expect how_many(tab, ".cross") == 0 and tab.is_focused(css("#place-58"))
 }
 
 test "after setting out for another puzzle, there's nothing to take back in either" {
@@ -271,9 +271,9 @@ test "the key undoes nothing under any dialog, even after a click on its words o
       tab.press("ctrl+z")
     }
 
-    expect count(tab, "dialog") == 1
+    expect how_many(tab, "dialog") == 1
     tab.press("escape")
-    expect count(tab, "dialog") == 0 and flagged(tab, "blue") == ["Jay"]
+    expect how_many(tab, "dialog") == 0 and flagged(tab, "blue") == ["Jay"]
   }
 
   tab.press("ctrl+z")
@@ -287,7 +287,7 @@ test "the keys still work after Undo has disabled or removed the button that had
   flag(tab, "Jay", "blue")
   for _ in 0..2 { tab.press("ctrl+z") }
   tab.press("shift+r")
-  expect count(tab, ".pennant, .cross.blue") == 0 and count(tab, ".cross.red") > 0
+  expect how_many(tab, ".pennant, .cross.blue") == 0 and how_many(tab, ".cross.red") > 0
 
   click_at(tab, "Undo", 5.0)
   expect tab.is_disabled("Undo")
@@ -300,10 +300,10 @@ test "another tab's flag, cross or Undo takes the guide's words down" {
   flag(other, "Jay", "blue")
   tab.click("Ask the guide")
   wait(1s)
-  expect count(tab, ".saying") == 1
+  expect how_many(tab, ".saying") == 1
   other.click(each("Flag red", "Cross off red", "Undo"))
   wait(1s)
-  expect count(tab, ".saying, .fan") == 0
+  expect how_many(tab, ".saying, .fan") == 0
 }
 
 test "a twenty-first game's first move drops the oldest, even if it's undone" {

@@ -1,5 +1,5 @@
 import test_tabs { BoundingBox, BrowserTab, css, open_blank_tab, open_tab, wait }
-import ./playing { flag, set_out, spot_of, texts, valleys_with }
+import ./playing { flag, reveal_early, set_out, spot_of, texts, valleys_with }
 
 with test_tabs
 
@@ -191,7 +191,7 @@ test "each way to a place shows it, selected already or not, and leaves the map 
       match way {
         "ctrl+z" | "g" => tab.press(way)
         "set out" => set_out(tab, "9", "Trek")
-        "reveal" => for button in ["Reveal the outcrops", "Reveal anyway"] { tab.click(button) }
+        "reveal" => reveal_early(tab)
         "Yarrow in the verdict" => tab.click(css(".sources .link", text: "Yarrow"))
         else => tab.click(way)
       }
