@@ -1,5 +1,6 @@
-import test_tabs { css, open_blank_tab, open_tab }
+import test_tabs { css, open_tab }
 import ./playing { count_at, flag, how_many, pick, reveal_early, texts, win }
+import ./staging { open_with }
 
 with test_tabs
 
@@ -175,10 +176,7 @@ test "the notebook lists each count, sorts, and leads back to its place" {
 
 test "the page fits a phone, where a tap picks a place and its count is in reach" {
   set_time_limit(120s)
-  tab = open_blank_tab()
-  tab.add_touch_screen()
-  tab.resize(375, 740)
-  tab.visit("/")
+  tab = open_with(window: (375, 740), has_touch: true)
   tab.tap(css("#place-13"))
   button = tab.bounding_box("Count stones here")
   expect button.y + button.height <= 740.0

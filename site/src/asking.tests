@@ -1,6 +1,7 @@
 import random
-import test_tabs { BrowserTab, open_blank_tab, open_tab }
+import test_tabs { BrowserTab, open_tab }
 import ./playing { count_at, flag, messages, reveal_early, set_out, texts }
+import ./staging { journal_of, open_with }
 
 with test_tabs
 
@@ -69,16 +70,14 @@ test "in any game, the questions are those that came first or after a stop, whic
   expect verdict(tabs[0]).starts_with("You made 4 stops, and asked the guide {times}.")
 }
 
-fn open_after_asking(times: Int) -> BrowserTab {
-  tab = open_blank_tab()
+// Jay has been counted, and only the number of questions is saved, as an earlier version did.
+fn asked(times: Int) -> Text {
   game = `{"puzzle": {"number": 9, "level": "trek"}, "stops": [13], "times_asked": ` + "{times}}"
-  tab.store(:local, "journal", `{"games": [` + game + "]}")
-  tab.visit("/")
-  tab
+  journal_of([game])
 }
 
 test "a game that was saved with only its number of questions goes on from that number" {
-  tab = open_after_asking(5)
+  tab = open_with(saved: asked(5))
   for _ in 0..2 {
     tab.click("Ask the guide")
     tab.reload()
@@ -109,7 +108,7 @@ test "questions count in the order that they were asked, even if a stop couldn't
 }
 
 test "the guide answers in a game that has the most questions that can be saved" {
-  tab = open_after_asking(72057594037927936)
+  tab = open_with(saved: asked(72057594037927936))
   tab.click("Ask the guide")
   expect texts(tab, ".saying").size == 1 and messages(tab) == []
   tab.reload()

@@ -1,5 +1,6 @@
-import test_tabs { BrowserTab, css, open_blank_tab, open_tab, wait }
+import test_tabs { BrowserTab, css, open_tab, wait }
 import ./playing { count_at, messages, notebook, reveal_early, set_out }
+import ./staging { journal_of, open_with }
 
 with test_tabs
 
@@ -7,17 +8,8 @@ const jay_on_9 = `{"puzzle": {"number": 9, "level": "trek"}, "stops": [13]}`
 const glacier_0 = `{"puzzle": {"number": 0, "level": "trek"}, "stops": [3]}`
 const owl_on_12 = `{"puzzle": {"number": 12, "level": "stroll"}, "stops": [19]}`
 
-fn journal_of(games: [Str]) -> Text { `{"games": [` + games.join(", ") + "]}" }
-
-fn open_with(journal: Str, browser: Str = "tab") -> BrowserTab {
-  tab = open_blank_tab(browser: browser)
-  tab.store(:local, "journal", journal)
-  tab.visit("/")
-  tab
-}
-
 test "only the game that can't be read is lost, and the page says so until a move is made" {
-  tab = open_with(journal_of([jay_on_9, glacier_0, owl_on_12]))
+  tab = open_with(saved: journal_of([jay_on_9, glacier_0, owl_on_12]))
   expect tab.address() == "/?glacier=12&level=stroll"
   expect notebook(tab) == ["8 stops left", "The foot", "Owl"]
   expect messages(tab) == ["A saved game couldn’t be read."]
@@ -31,7 +23,7 @@ test "only the game that can't be read is lost, and the page says so until a mov
 
 test "the page says when nothing can be made out, but not when nothing is saved" {
   expect messages(open_tab("/", browser: "new")) == []
-  tab = open_with(`{{{`)
+  tab = open_with(saved: `{{{`)
   expect tab.address() == "/?glacier=9&level=trek" and notebook(tab)[0] == "10 stops left"
   expect messages(tab) == ["Your saved games couldn’t be read."]
 }
@@ -56,8 +48,8 @@ test "whatever is wrong with some games, and wherever they are, the rest are as 
     (3, [`{"puzzle": {"number": 5, "level": "trek"}, "stops": [3,`]),
   )
   good: List<Str> = [ended_on_35, jay_on_9, owl_on_12]
-  alone = open_with(journal_of(good), browser: "other")
-  tab = open_with(journal_of(good[..place] + damaged + good[place..]))
+  alone = open_with(saved: journal_of(good), browser: "other")
+  tab = open_with(saved: journal_of(good[..place] + damaged + good[place..]))
   games = if damaged.size == 1 { "A saved game" } else { "{damaged.size} saved games" }
   expect messages(tab) == ["{games} couldn’t be read."] and messages(alone) == []
 
@@ -67,7 +59,7 @@ test "whatever is wrong with some games, and wherever they are, the rest are as 
 }
 
 test "the message stays through time and play, until it's dismissed or the puzzle changes" {
-  tab = open_with(journal_of([glacier_0]))
+  tab = open_with(saved: journal_of([glacier_0]))
   wait(10m)
   count_at(tab, "Elk")
   set_out(tab, "9", "Trek")
@@ -77,7 +69,7 @@ test "the message stays through time and play, until it's dismissed or the puzzl
 }
 
 test "a dismissed message doesn't come back with each move, even if those can't be saved" {
-  tab = open_with(journal_of([jay_on_9, glacier_0]))
+  tab = open_with(saved: journal_of([jay_on_9, glacier_0]))
   tab.set_storage_full(true)
   tab.click("Dismiss")
   expect tab.is_focused("The foot")
@@ -88,7 +80,7 @@ test "a dismissed message doesn't come back with each move, even if those can't 
 }
 
 test "damage that's done while the page is open is told of too, and the game goes on" {
-  tab = open_with(journal_of([owl_on_12, jay_on_9]))
+  tab = open_with(saved: journal_of([owl_on_12, jay_on_9]))
   (journal, words, backup) = each(
     (journal_of([owl_on_12, glacier_0]), "A saved game couldn’t be read.", "replaced"),
     (`{{{`, "Your saved games couldn’t be read.", "unread"),
@@ -104,7 +96,7 @@ test "damage that's done while the page is open is told of too, and the game goe
 
 test "asking the guide is a move that ends the message, even if it's no new question" {
   asked = `{"puzzle": {"number": 9, "level": "trek"}, "times_asked": 1, "counts_when_asked": 1}`
-  tab = open_with(journal_of([glacier_0, asked]))
+  tab = open_with(saved: journal_of([glacier_0, asked]))
   tab.click("Ask the guide")
   expect messages(tab) == ["A saved game couldn’t be read."]
   tab.reload()
@@ -114,7 +106,7 @@ test "asking the guide is a move that ends the message, even if it's no new ques
 // Only a real browser has room for some things and not for others.
 test "a damaged game that's too big to copy doesn't stop the others being saved" {
   set_time_limit(120s)
-  tab = open_with(journal_of([jay_on_9, "\"{"x".repeat(3_000_000)}\""]))
+  tab = open_with(saved: journal_of([jay_on_9, "\"{"x".repeat(3_000_000)}\""]))
   expect tab.bounding_box(css(".message")).height > 0.0
   count_at(tab, "Elk")
   tab.reload()
@@ -132,7 +124,7 @@ fn misspelled(key: Str, is_revealed: Bool = false) -> BrowserTab {
   count_at(tab, "Owl")
   (before, after) = (tab.stored(:local, "journal") else "").cut_text(key)
   rest = after else panic("that key is saved")
-  open_with("{before}{key[..key.size - 1]}z{rest}", browser: "later")
+  open_with(saved: "{before}{key[..key.size - 1]}z{rest}", browser: "later")
 }
 
 test "games that are whole open as they were left, though their list's name is misspelled" {
@@ -164,7 +156,9 @@ test "a game that only lacks keys, or only has an extra one, opens without a wor
     "",
     `,"flags":[],"crosses":[],"times_asked":0,"counts_when_asked":0,"is_over":false,"note":1`,
   )
-  tab = open_with(`{"games":[{"puzzle":{"number":9,"level":"trek"},"stops":[13]` + rest + "}]}")
+  tab = open_with(
+    saved: `{"games":[{"puzzle":{"number":9,"level":"trek"},"stops":[13]` + rest + "}]}"
+  )
   expect notebook(tab) == ["9 stops left", "The foot", "Jay"] and messages(tab) == []
 }
 
@@ -172,7 +166,7 @@ test "the next save leaves out a game with a misspelled key, even if it adds no 
   saved = open_tab("/", browser: "earlier")
   set_out(saved, "9", "Trek")
   journal = (saved.stored(:local, "journal") else "").replace("is_over", "is_ovez")
-  tab = open_with(journal)
+  tab = open_with(saved: journal)
   expect messages(tab) == ["A saved game couldn’t be read."]
   set_out(tab, "9", "Trek")
   tab.reload()

@@ -1,5 +1,6 @@
-import test_tabs { BrowserTab, css, open_blank_tab }
+import test_tabs { BrowserTab, css }
 import ./playing { count_at, cross_off, flag, how_many, messages, pick, texts, valleys_with }
+import ./staging { journal_of, open_with }
 
 with test_tabs
 
@@ -10,13 +11,14 @@ fn shows_whole(tab: BrowserTab, selector: Str, height: F64) -> Bool {
 
 // The panel at its tallest: a survey with every flag out, and both messages up.
 fn crowded_laptop() -> BrowserTab {
-  tab = open_blank_tab()
-  tab.resize(1366, 800)
-  tab.set_reduced_motion(true)
   survey = `{"puzzle": {"number": 9, "level": "survey"}, "stops": [0,1,2,3,4,6,8,9,10,11,13],`
     + `"flags": ["blue", "blue", "blue", "red", "red"]}`
-  tab.store(:local, "journal", `{"games": [7, ` + survey + "]}")
-  tab.visit("/?glacier=0")
+  tab = open_with(
+    address: "/?glacier=0",
+    saved: journal_of(["7", survey]),
+    window: (1366, 800),
+    is_motion_reduced: true,
+  )
   expect messages(tab).size == 2 and how_many(tab, ".fit") == 2
   tab
 }
@@ -44,9 +46,7 @@ test "on a laptop, the map stays in view down to the notebook's last line" {
 
 test "a flag's line doesn't move the button that has just been pressed" {
   set_time_limit(120s)
-  tab = open_blank_tab()
-  tab.resize(1366, 800)
-  tab.visit("/")
+  tab = open_with(window: (1366, 800))
   pick(tab, "Jay")
   before = tab.bounding_box("Flag blue")
   for (valley, color) in [("Vole", "red"), ("Yarrow", "blue"), ("Jay", "blue")] {
@@ -57,10 +57,7 @@ test "a flag's line doesn't move the button that has just been pressed" {
 
 test "on a phone, ranges, crosses and lines fit, and work by touch" {
   set_time_limit(120s)
-  tab = open_blank_tab()
-  tab.add_touch_screen()
-  tab.resize(each(320, 375), 740)
-  tab.visit("/")
+  tab = open_with(window: (each(320, 375), 740), has_touch: true)
   tab.tap(css("#place-26"))
   expect texts(tab, ".ranges dd") == ["none, 14, 35 or 56", "none or 14"]
   for button in ["Cross off blue", "Flag red"] { tab.tap(button) }
@@ -74,11 +71,8 @@ test "on a phone, ranges, crosses and lines fit, and work by touch" {
 
 test "Undo covers no words, and stays under the finger whichever place it selects" {
   set_time_limit(120s)
-  tab = open_blank_tab()
   (width, height) = each((320, 740), (375, 740), (1366, 800))
-  if width < 1366 { tab.add_touch_screen() }
-  tab.resize(width, height)
-  tab.visit("/")
+  tab = open_with(window: (width, height), has_touch: width < 1366)
   flag(tab, "Vole", "red")
   for place in ["Vole and Wolf", "The foot"] { cross_off(tab, place, "blue") }
   pick(tab, "Jay")

@@ -1,6 +1,7 @@
-import test_tabs { BrowserTab, css, open_blank_tab, open_tab, wait }
+import test_tabs { BrowserTab, css, open_tab, wait }
 import ./masthead { Copier }
 import ./playing { count_at, messages, notebook, set_out }
+import ./staging { open_with }
 
 with test_tabs
 
@@ -83,11 +84,8 @@ test "the message stays through time and play, until it's dismissed or the puzzl
 
 test "two messages cover nothing, even on a phone, and each is dismissed by itself" {
   set_time_limit(120s)
-  tab = open_blank_tab()
-  (width, height) = each((320, 568), (375, 740), (1280, 800))
-  tab.resize(width, height)
-  tab.store(:local, "journal", `{{{`)
-  tab.visit("/?glacier=99999&level=survey.")
+  window = each((320, 568), (375, 740), (1280, 800))
+  tab = open_with(address: "/?glacier=99999&level=survey.", saved: `{{{`, window: window)
   expect messages(tab) == ["Your saved games couldn’t be read.", no_puzzle("99999’s trek")]
 
   parts = [".masthead", ".message:nth-of-type(1)", ".message:nth-of-type(2)", ".chart"]

@@ -1,8 +1,9 @@
-import test_tabs { BrowserTab, open_blank_tab, open_tab, wait }
+import test_tabs { BrowserTab, open_tab, wait }
 import ./playing {
   count_at, cross_off, flag, how_many, messages, notebook, pick, plant_all, reveal_early, set_out,
   texts, valleys_with, win,
 }
+import ./staging { journal_of, open_with }
 
 with test_tabs
 
@@ -46,9 +47,8 @@ test "a link opens its own puzzle, and leaves another game as it was" {
 }
 
 test "a broken link or journal gives the first game" {
-  tab = open_blank_tab()
-  tab.store(:local, "journal", `{"games": [{"puzzle": {"number": 0}}]}`)
-  tab.visit(each("/?glacier=0", "/?glacier=ice", "/?glacier=100000", "/?glacier=9&level=sprint"))
+  link = each("/?glacier=0", "/?glacier=ice", "/?glacier=100000", "/?glacier=9&level=sprint")
+  tab = open_with(address: link, saved: journal_of([`{"puzzle": {"number": 0}}`]))
   expect tab.address() == "/?glacier=9&level=trek"
   expect texts(tab, ".stops strong") == ["10 stops left"]
 }
@@ -68,14 +68,10 @@ test "a link opens the outcrops that it always did" {
 }
 
 test "a game that the first version saved opens as it was left" {
-  tab = open_blank_tab()
-  tab.store(
-    :local,
-    "journal",
+  journal =
     `{"games": [{"puzzle": {"number": 9, "level": "stroll"}, "stops": [11, 40], "times_asked": 2,`
-      + `"flags": [null, null, null, null, null, null, null, "red"], "is_over": false}]}`,
-  )
-  tab.visit("/")
+      + `"flags": [null, null, null, null, null, null, null, "red"], "is_over": false}]}`
+  tab = open_with(saved: journal)
   expect notebook(tab) == ["7 stops left", "The foot", "Hare", "Ibex to Kite"]
   expect texts(tab, ".log .blue strong") == ["1%", "20%", "0%"]
   expect texts(tab, ".flags li") == ["Blue?", "Echo"]
@@ -264,14 +260,9 @@ test "a game is saved as just its moves, in the text that it always was" {
 }
 
 test "saved moves that the rules refuse are passed over without a word" {
-  tab = open_blank_tab()
-  tab.store(
-    :local,
-    "journal",
-    `{"games":[{"puzzle":{"number":9,"level":"trek"},"stops":[13,13,58,99,-1,19],`
-      + `"flags":["blue","blue","blue"],"crosses":[[0,"blue"],[4,"red"],[8,"blue"],[30,"blue"]]}]}`,
-  )
-  tab.visit("/")
+  journal = `{"games":[{"puzzle":{"number":9,"level":"trek"},"stops":[13,13,58,99,-1,19],`
+    + `"flags":["blue","blue","blue"],"crosses":[[0,"blue"],[4,"red"],[8,"blue"],[30,"blue"]]}]}`
+  tab = open_with(saved: journal)
   expect notebook(tab) == ["8 stops left", "The foot", "Jay", "Owl"] and messages(tab) == []
   expect valleys_with(tab, ".pennant") == ["Alder", "Aster"]
   expect valleys_with(tab, ".cross") == ["Elk"]

@@ -1,17 +1,15 @@
 // What a tab does on finding that its game is no longer saved.
-import test_tabs { BrowserTab, open_blank_tab, open_tab, wait }
+import test_tabs { BrowserTab, open_tab, wait }
 import ./playing {
   count_at, cross_off, crossed, flag, how_many, notebook, reveal_early, set_out, valleys_with,
 }
+import ./staging { open_with }
 
 with test_tabs
 
 // Each tab here has a browser of its own, so that the test chooses which saves it hears of.
 fn second_tab(first: BrowserTab, address: Str = "/", browser: Str = "second") -> BrowserTab {
-  tab = open_blank_tab(browser: browser)
-  tab.store(:local, "journal", first.stored(:local, "journal"))
-  tab.visit(address)
-  tab
+  open_with(address: address, saved: first.stored(:local, "journal"), browser: browser)
 }
 
 // A tab that's frozen, or in the back/forward cache, doesn't hear what another has saved.

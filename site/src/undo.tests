@@ -3,6 +3,7 @@ import ./playing {
   count_at, cross_off, crossed, flag, how_many, pick, reveal_early, set_out, texts, valleys_with,
   win,
 }
+import ./staging { journal_of }
 
 with test_tabs
 
@@ -312,7 +313,7 @@ test "a twenty-first game's first move drops the oldest, even if it's undone" {
     `{"puzzle": {"number": ` + "{at + 10}" + `, "level": "trek"}, "stops": [13]}`
   })
 
-  tab.store(:local, "journal", `{"games": [` + games.join(", ") + "]}")
+  tab.store(:local, "journal", journal_of(games))
   cross_off(tab, "The foot", "blue")
   tab.click("Undo")
   for (glacier, left) in [(10, "10 stops left"), (11, "9 stops left")] {

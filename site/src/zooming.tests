@@ -1,5 +1,6 @@
-import test_tabs { BoundingBox, BrowserTab, css, open_blank_tab, open_tab, wait }
+import test_tabs { BoundingBox, BrowserTab, css, open_tab, wait }
 import ./playing { flag, reveal_early, set_out, spot_of, texts, valleys_with }
+import ./staging { open_with }
 
 with test_tabs
 
@@ -11,12 +12,8 @@ fn zoomed_in(times: Int) -> BrowserTab {
 }
 
 fn on_touch_screen(width: Int, height: Int, glacier: Int = 9) -> BrowserTab {
-  tab = open_blank_tab()
-  tab.add_touch_screen()
-  tab.set_reduced_motion(true)
-  tab.resize(width, height)
-  tab.visit("/?glacier={glacier}&level=trek")
-  tab
+  address = "/?glacier={glacier}&level=trek"
+  open_with(address: address, window: (width, height), has_touch: true, is_motion_reduced: true)
 }
 
 fn is_within(part: BoundingBox, whole: BoundingBox) -> Bool {

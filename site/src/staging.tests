@@ -1,0 +1,23 @@
+// How the page tests set up a tab and its storage.
+import test_tabs { BrowserTab, open_blank_tab }
+
+// What's left out is as `open_tab` would have it. Tabs in one `browser` share their storage.
+pub fn open_with(
+  address: Str = "/",
+  saved: Str? = none,
+  window: (Int, Int)? = none,
+  has_touch: Bool = false,
+  is_motion_reduced: Bool = false,
+  browser: Str = "tab",
+) -> BrowserTab {
+  tab = open_blank_tab(browser: browser)
+  if saved is some(text) { tab.store(:local, "journal", text) }
+  if window is some((width, height)) { tab.resize(width, height) }
+  if has_touch { tab.add_touch_screen() }
+  if is_motion_reduced { tab.set_reduced_motion(true) }
+  tab.visit(address)
+  tab
+}
+
+// The saved text that holds these games.
+pub fn journal_of(games: [Str]) -> Text { `{"games": [` + games.join(", ") + "]}" }
