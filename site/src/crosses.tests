@@ -2,6 +2,7 @@ import test_tabs { css, open_tab, wait }
 import ./playing {
   count_at, cross_off, crossed, flag, how_many, pick, ranges_at, set_out, texts, valleys_with, win,
 }
+import ./staging { miss_save }
 
 with test_tabs
 
@@ -113,7 +114,7 @@ test "two tabs take up each other's crosses, even if one didn't hear of them" {
   for tab in [one, other] { expect crossed(tab, "blue") == ["Ibex", "Kite"] }
 
   frozen = open_tab("/", browser: "frozen")
-  frozen.store(:local, "journal", one.stored(:local, "journal"), is_heard: false)
+  miss_save(frozen, one)
   cross_off(frozen, "Owl", "blue")
   expect crossed(frozen, "blue") == ["Ibex", "Kite", "Owl"]
 }

@@ -1,9 +1,9 @@
-import test_tabs { BrowserTab, open_tab, wait }
+import test_tabs { open_tab, wait }
 import ./playing {
   count_at, cross_off, flag, how_many, messages, notebook, pick, plant_all, reveal_early, set_out,
   texts, valleys_with, win,
 }
-import ./staging { journal_of, open_with }
+import ./staging { behind_its_back, journal_of, miss_save, open_with }
 
 with test_tabs
 
@@ -83,21 +83,11 @@ test "a game that the first version saved opens as it was left" {
     == ["You made 2 stops, and asked the guide 2 times. Alone, she’d have made 3."]
 }
 
-// A tab that's frozen, or in the back/forward cache, doesn't hear what another tab saves. This
-// opens one on Jay, and plays `steps` behind its back.
-fn left_behind(steps: fn(BrowserTab)) -> BrowserTab {
-  tab = open_tab("/")
-  pick(tab, "Jay")
-  other = open_tab("/", browser: "other")
-  steps(other)
-  tab.store(:local, "journal", other.stored(:local, "journal"), is_heard: false)
-  other.close()
-  tab
-}
-
 test "a tab that missed the end of a game can't reopen it" {
   set_time_limit(120s)
-  tab = left_behind(other => win(other))
+  tab = open_tab("/")
+  pick(tab, "Jay")
+  behind_its_back(tab, other => win(other))
   tab.click(each("Flag red", "Count stones here", "Ask the guide"))
   expect texts(tab, "#verdict") == ["You found every outcrop!"] and how_many(tab, ".fan") == 0
   tab.reload()
@@ -106,7 +96,8 @@ test "a tab that missed the end of a game can't reopen it" {
 }
 
 test "a tab that missed the end of a game can't change its score" {
-  tab = left_behind(other => win(other))
+  tab = open_tab("/")
+  behind_its_back(tab, other => win(other))
   tab.click("Reveal the outcrops")
   expect not tab.is_visible("Reveal anyway")
   tab.reload()
@@ -114,14 +105,17 @@ test "a tab that missed the end of a game can't change its score" {
 }
 
 test "a tab that missed a count doesn't give its stop back" {
-  tab = left_behind(other => count_at(other, "Owl"))
+  tab = open_tab("/")
+  pick(tab, "Jay")
+  behind_its_back(tab, other => count_at(other, "Owl"))
   tab.click("Count stones here")
   tab.reload()
   expect notebook(tab) == ["8 stops left", "The foot", "Owl", "Jay"]
 }
 
 test "a tab that missed another game's moves takes them up when it sets out for that game" {
-  tab = left_behind(other => {
+  tab = open_tab("/")
+  behind_its_back(tab, other => {
     other.visit("/?glacier=9&level=stroll")
     count_at(other, "Owl")
   })
@@ -218,10 +212,9 @@ test "two tabs that count at the same moment both end up with both counts" {
 }
 
 test "a tab that missed a flag being taken back asks before it reveals" {
-  (tab, other) = (open_tab("/"), open_tab("/", browser: "other"))
-  for it in [tab, other] { plant_all(it) }
-  flag(other, "Jay", "blue")
-  tab.store(:local, "journal", other.stored(:local, "journal"), is_heard: false)
+  tab = open_tab("/")
+  plant_all(tab)
+  behind_its_back(tab, other => flag(other, "Jay", "blue"))
   tab.click("Reveal the outcrops")
   expect texts(tab, "#verdict") == [] and tab.is_visible("You still have 1 flag to plant.")
 }
@@ -239,7 +232,7 @@ test "each button does the same in a tab that missed some moves as in the one th
   awake.click("Ask the guide")
   count_at(awake, "Owl")
   pick(awake, "Jay")
-  frozen.store(:local, "journal", awake.stored(:local, "journal"), is_heard: false)
+  miss_save(frozen, awake)
 
   button = each("Flag blue", "Count stones here", "Ask the guide", "Reveal the outcrops")
   for tab in tabs { tab.click(button) }

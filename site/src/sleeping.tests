@@ -3,19 +3,9 @@ import test_tabs { BrowserTab, open_tab, wait }
 import ./playing {
   count_at, cross_off, crossed, flag, how_many, notebook, reveal_early, set_out, valleys_with,
 }
-import ./staging { open_with }
+import ./staging { miss_save, second_tab }
 
 with test_tabs
-
-// Each tab here has a browser of its own, so that the test chooses which saves it hears of.
-fn second_tab(first: BrowserTab, address: Str = "/", browser: Str = "second") -> BrowserTab {
-  open_with(address: address, saved: first.stored(:local, "journal"), browser: browser)
-}
-
-// A tab that's frozen, or in the back/forward cache, doesn't hear what another has saved.
-fn sleep_through(tab: BrowserTab, other: BrowserTab) {
-  tab.store(:local, "journal", other.stored(:local, "journal"), is_heard: false)
-}
 
 test "crosses that were undone stay gone, though their game was left while a tab slept" {
   first = open_tab("/")
@@ -24,7 +14,7 @@ test "crosses that were undone stay gone, though their game was left while a tab
   expect how_many(second, ".cross") == 30
   first.click("Undo")
   set_out(first, "12", "Trek")
-  sleep_through(second, first)
+  miss_save(second, first)
 
   count_at(second, "Owl")
   second.reload()
@@ -37,7 +27,7 @@ test "a flag that was taken back stays gone from the page that Back returns to" 
   later = second_tab(tab, address: "/?glacier=9&level=trek&from=mail")
   flag(later, "Jay", "blue")
   set_out(later, "12", "Trek")
-  sleep_through(tab, later)
+  miss_save(tab, later)
 
   count_at(tab, "Owl")
   tab.reload()
@@ -121,7 +111,7 @@ test "whatever was taken back, a tab that slept ends up like one that heard ever
     wait(10ms)
   }
 
-  sleep_through(asleep, other)
+  miss_save(asleep, other)
   for tab in [asleep, awake] {
     count_at(tab, "Vole")
     tab.visit("/?glacier=9&level=trek")

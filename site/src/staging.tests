@@ -21,3 +21,23 @@ pub fn open_with(
 
 // The saved text that holds these games.
 pub fn journal_of(games: [Str]) -> Text { `{"games": [` + games.join(", ") + "]}" }
+
+// A second tab that starts from what the first has saved. It has a browser of its own, so the test
+// chooses which saves each one hears of.
+pub fn second_tab(first: BrowserTab, address: Str = "/") -> BrowserTab {
+  open_with(address: address, saved: first.stored(:local, "journal"), browser: "second")
+}
+
+// What the other tab has saved reaches this one's storage unheard, as it does when a tab is frozen
+// or in the back/forward cache.
+pub fn miss_save(tab: BrowserTab, other: BrowserTab) {
+  tab.store(:local, "journal", other.stored(:local, "journal"), is_heard: false)
+}
+
+// Plays `steps` in a second tab, whose saves this one misses.
+pub fn behind_its_back(tab: BrowserTab, steps: fn(BrowserTab)) {
+  other = second_tab(tab)
+  steps(other)
+  miss_save(tab, other)
+  other.close()
+}

@@ -3,7 +3,7 @@ import ./playing {
   count_at, cross_off, crossed, flag, how_many, pick, reveal_early, set_out, texts, valleys_with,
   win,
 }
-import ./staging { journal_of }
+import ./staging { behind_its_back, journal_of }
 
 with test_tabs
 
@@ -135,16 +135,6 @@ test "two tabs that play by turns each take back just their own presses" {
   expect undo(other) == "Vole" and undo(other) == "Ibex to Kite"
   wait(1s)
   for tab in [one, other] { expect how_many(tab, ".pennant, .cross") == 0 }
-}
-
-// Makes some moves in another tab, which this one doesn't hear of.
-fn behind_its_back(tab: BrowserTab, steps: fn(BrowserTab)) {
-  other = open_tab("/", browser: "other")
-  other.store(:local, "journal", tab.stored(:local, "journal"))
-  other.reload()
-  steps(other)
-  tab.store(:local, "journal", other.stored(:local, "journal"), is_heard: false)
-  other.close()
 }
 
 test "moves that a tab missed aren't part of its next press, and aren't lost by its Undo" {
