@@ -1,13 +1,6 @@
 import ./bedrock { Bedrock }
-import ./expedition { Expedition }
-import ./samples { five_valleys, three_outcrops }
+import ./samples { Place, after_counts, three_outcrops }
 import ./stones { Grade, Outcrop }
-
-fn after_counts(rock: Bedrock, reaches: [Int]) -> Notebook {
-  var trip = Expedition(five_valleys(), rock, 9)
-  for reach in reaches { trip.count(reach) }
-  trip.notebook
-}
 
 test "a color is only checked once all its own flags are planted" {
   book = after_counts(three_outcrops(), [])
@@ -44,8 +37,6 @@ fn counts_matched_at_best(book: Notebook, flags: [Color?], color: Color) -> Int 
 
   best
 }
-
-type Place = Int where 0 <= it <= 8
 
 test "wherever the flags are, it agrees with trying every size of outcrop under them" (
   rock: [Outcrop?; 5],

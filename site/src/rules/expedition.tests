@@ -1,4 +1,4 @@
-import ./samples { five_valleys, three_outcrops }
+import ./samples { crossed, five_valleys, three_outcrops }
 import ./stones { Shares }
 
 fn begin() -> Expedition { Expedition(five_valleys(), three_outcrops(), 2) }
@@ -48,10 +48,6 @@ test "only a flag of the right color finds an outcrop" {
   expect trip.findings() is none
   trip.finish()
   expect trip.findings()?.found == 1
-}
-
-fn crossed(trip: Expedition, color: Color) -> List<Int> {
-  trip.crosses.filter(cross => cross.1 == color).map(cross => cross.0).sorted()
 }
 
 test "crossing off acts on the open arcs above a place, and rubs out only if all are crossed" {

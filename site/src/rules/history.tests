@@ -1,11 +1,7 @@
 import random
-import ./samples { five_valleys, three_outcrops }
+import ./samples { crossed, five_valleys, three_outcrops }
 
 fn begin() -> Expedition { Expedition(five_valleys(), three_outcrops(), 3) }
-
-fn crossed(trip: Expedition, color: Color) -> List<Int> {
-  trip.crosses.filter(cross => cross.1 == color).map(cross => cross.0).sorted()
-}
 
 fn marks(trip: Expedition) -> (List<Color?>, List<Int>, List<Int>) {
   (trip.flags, crossed(trip, :blue), crossed(trip, :red))

@@ -1,7 +1,9 @@
-// A glacier that's small enough to work out by hand.
+// What the rules' tests share: a glacier that's small enough to work out by hand, and a few steps.
 import ./bedrock { Bedrock }
+import ./expedition { Expedition }
 import ./glacier { Glacier, Junction }
-import ./stones { Outcrop }
+import ./notebook { Notebook }
+import ./stones { Color, Outcrop }
 
 // Valley:  0    1    2    3    4
 // Supply:  30   70   50   20   30
@@ -25,4 +27,19 @@ pub fn three_outcrops() -> Bedrock {
     none,
     Outcrop { color: :blue, grade: :small },
   ]
+}
+
+// Any reach of the five valleys' glacier.
+pub type Place = Int where 0 <= it <= 8
+
+// There are stops enough for every place.
+pub fn after_counts(rock: Bedrock, reaches: [Int], ice: Glacier = five_valleys()) -> Notebook {
+  var trip = Expedition(ice, rock, ice.reaches.size)
+  for reach in reaches { trip.count(reach) }
+  trip.notebook
+}
+
+// The valleys that have a cross of this color, from left to right.
+pub fn crossed(trip: Expedition, color: Color) -> List<Int> {
+  trip.crosses.filter(cross => cross.1 == color).map(cross => cross.0).sorted()
 }

@@ -1,20 +1,12 @@
 import random
 import ../land/atlas { Atlas }
 import ./bedrock { Bedrock }
-import ./expedition { Expedition }
-import ./glacier { Glacier }
-import ./samples { five_valleys, three_outcrops }
+import ./samples { Place, after_counts, three_outcrops }
 import ./stones { Outcrop }
-
-fn after_counts(ice: Glacier, rock: Bedrock, reaches: [Int]) -> Notebook {
-  var trip = Expedition(ice, rock, 99)
-  for reach in reaches { trip.count(reach) }
-  trip.notebook
-}
 
 test "one count is taken from another, and what's left is matched to a valley's yields" {
   // The foot has 29 or 30 blue stones, and reach 7 has 6. That leaves 23 or 24 for valleys 0 and 1.
-  sums = Sums(after_counts(five_valleys(), three_outcrops(), [7]))
+  sums = Sums(after_counts(three_outcrops(), [7]))
   expect sums.range(8, :blue) == Bounds { least: 29, most: 30 }
   expect sums.range(5, :blue) == Bounds { least: 23, most: 24 }
   expect List.filled_by(5, valley => sums.amounts(valley, :blue))
@@ -23,7 +15,7 @@ test "one count is taken from another, and what's left is matched to a valley's 
 }
 
 test "a valley that has to shed something doesn't list none" {
-  sums = Sums(after_counts(five_valleys(), three_outcrops(), [5, 1]))
+  sums = Sums(after_counts(three_outcrops(), [5, 1]))
   expect sums.amounts(0, :blue) == [24] and sums.amounts(0, :red) == [0]
 }
 
@@ -65,15 +57,13 @@ fn expect_exact(book: Notebook, color: Color, place: Int) {
     == [false, true, true, false]
 }
 
-type Place = Int where 0 <= it <= 8
-
 test "a range ends at just the fewest and the most stones that could pass" (
   rock: [Outcrop?; 5],
   reaches: List<Place>,
   place: Place,
   color: Color,
 ) {
-  expect_exact(after_counts(five_valleys(), rock, reaches.map(it => it)), color, place)
+  expect_exact(after_counts(rock, reaches.map(it => it)), color, place)
 }
 
 test "so it does on real glaciers, after any number of stops" {
@@ -86,7 +76,8 @@ test "so it does on real glaciers, after any number of stops" {
 
   rng.shuffle(edit rock)
 
-  book = after_counts(Atlas(stops + 1).glacier, rock, List.filled_by(stops, _ => rng.below(58)))
+  book =
+    after_counts(rock, List.filled_by(stops, _ => rng.below(58)), ice: Atlas(stops + 1).glacier)
   for color in Color.all {
     for _ in 0..4 { expect_exact(book, color, rng.below(59)) }
   }

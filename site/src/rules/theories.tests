@@ -1,16 +1,7 @@
 import ./bedrock { Bedrock }
-import ./expedition { Expedition }
 import ./notebook { Sample }
-import ./samples { five_valleys }
+import ./samples { Place, after_counts }
 import ./stones { Outcrop }
-
-type Place = Int where 0 <= it <= 8
-
-fn after_counts(rock: Bedrock, reaches: [Int]) -> Notebook {
-  var trip = Expedition(five_valleys(), rock, 9)
-  for reach in reaches { trip.count(reach) }
-  trip.notebook
-}
 
 fn valleys_of(rock: Bedrock, color: Color) -> List<Int> {
   List.filled_by(5, at => at).filter(valley => rock[valley]?.color == color)
