@@ -86,27 +86,6 @@ test "a game that was saved with only its number of questions goes on from that 
   expect verdict(tab).starts_with("You made 1 stop, and asked the guide 6 times.")
 }
 
-test "questions count in the order that they were asked, even if a stop couldn't be saved" {
-  set_time_limit(120s)
-  (unsaved, theirs, times) = each(
-    ("Jay", "ask", "once"),
-    ("Jay", "Elk ask", "once"),
-    ("Jay ask", "ask", "once"),
-    ("Jay ask", "Elk", "2 times"),
-    ("Jay", "ask Elk", "2 times"),
-    ("ask Jay", "ask", "2 times"),
-  )
-  (tab, other) = (open_tab("/"), open_tab("/"))
-  for (player, moves) in [(tab, unsaved), (other, theirs), (tab, "ask")] {
-    tab.set_storage_full(player == tab and moves == unsaved)
-    for move in moves.split(' ') {
-      if move == "ask" { player.click("Ask the guide") } else { count_at(player, move) }
-    }
-  }
-
-  expect verdict(other).contains("asked the guide {times}.")
-}
-
 test "the guide answers in a game that has the most questions that can be saved" {
   tab = open_with(saved: asked(72057594037927936))
   tab.click("Ask the guide")

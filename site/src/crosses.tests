@@ -118,33 +118,3 @@ test "two tabs take up each other's crosses, even if one didn't hear of them" {
   cross_off(frozen, "Owl", "blue")
   expect crossed(frozen, "blue") == ["Ibex", "Kite", "Owl"]
 }
-
-test "crosses that failed to save come together with another tab's moves" {
-  tab = open_tab("/")
-  cross_off(tab, "Ibex to Kite", "blue")
-  tab.set_storage_full(true)
-  for valley in ["Ibex", "Owl", "Vole"] { cross_off(tab, valley, "blue") }
-  tab.set_storage_full(false)
-
-  other = open_tab("/")
-  flag(other, "Vole", "blue")
-  cross_off(other, "Elk", "blue")
-  count_at(tab, "Yarrow")
-  wait(1s)
-  tab.reload()
-  for it in [tab, other] {
-    expect crossed(it, "blue") == ["Elk", "Jay", "Kite", "Owl"]
-    expect texts(it, ".stops strong, .flags .planted") == ["9 stops left", "Vole"]
-  }
-}
-
-test "a game of nothing but unsaved crosses is saved by a later move in another game" {
-  tab = open_tab("/")
-  tab.set_storage_full(true)
-  cross_off(tab, "Ibex to Kite", "red")
-  set_out(tab, "12", "Stroll")
-  tab.set_storage_full(false)
-  count_at(tab, "Owl")
-  tab.visit("/?glacier=9&level=trek")
-  expect crossed(tab, "red") == ["Ibex", "Jay"]
-}

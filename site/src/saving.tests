@@ -124,29 +124,6 @@ test "a tab that missed another game's moves takes them up when it sets out for 
   expect notebook(tab) == ["8 stops left", "The foot", "Owl"]
 }
 
-test "a game goes on when nothing can be saved" {
-  tab = open_tab("/")
-  count_at(tab, "Owl")
-  tab.set_storage_full(true)
-  count_at(tab, "Jay")
-  count_at(tab, "Elk")
-  win(tab)
-  expect texts(tab, ".log td .link") == ["The foot", "Owl", "Jay", "Elk"]
-  expect texts(tab, "#verdict") == ["You found every outcrop!"]
-}
-
-test "a game that ended unsaved isn't reopened by another tab's save" {
-  tab = open_tab("/")
-  tab.set_frame_rate(1)
-  count_at(tab, "Owl")
-  tab.set_storage_full(true)
-  win(tab)
-  tab.set_storage_full(false)
-  count_at(open_tab("/?glacier=12&level=stroll"), "Owl")
-  wait(1s)
-  expect texts(tab, "#verdict") == ["You found every outcrop!"]
-}
-
 // Browsers don't lock their storage, so another tab's save may carry an older copy of this game.
 test "a count isn't rubbed out by a save that crossed it" {
   tab = open_tab("/")

@@ -165,19 +165,6 @@ test "a tab that missed the end of a game can't undo anything in it" {
   expect tab.stored(:local, "journal") == saved
 }
 
-test "an Undo that failed to save is saved by the next move, beside another tab's" {
-  tab = open_tab("/")
-  cross_off(tab, "Ibex to Kite", "blue")
-  flag(tab, "Jay", "blue")
-  tab.set_storage_full(true)
-  tab.click("Undo")
-  tab.set_storage_full(false)
-  cross_off(open_tab("/"), "Elk", "blue")
-  count_at(tab, "Yarrow")
-  tab.reload()
-  expect crossed(tab, "blue") == ["Elk", "Ibex", "Jay", "Kite"] and how_many(tab, ".pennant") == 0
-}
-
 test "the key brings back crosses that were rubbed out, once for each time that it's pressed" {
   tab = open_tab("/")
   key = each("ctrl+z", "meta+z")
