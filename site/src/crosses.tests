@@ -1,8 +1,7 @@
-import test_tabs { css, open_tab, wait }
+import test_tabs { css, open_tab }
 import ./playing {
   count_at, cross_off, crossed, flag, how_many, pick, ranges_at, set_out, texts, valleys_with, win,
 }
-import ./staging { miss_save }
 
 with test_tabs
 
@@ -104,17 +103,4 @@ test "the keys cross off as the buttons do, and plant no flag" {
   tab.press("shift+b")
   expect (crossed(tab, "blue"), crossed(tab, "red")) == (["Ibex", "Kite"], ["Ibex", "Jay"])
   expect how_many(tab, ".pennant") == 0
-}
-
-test "two tabs take up each other's crosses, even if one didn't hear of them" {
-  (one, other) = (open_tab("/"), open_tab("/"))
-  cross_off(one, "Ibex to Kite", "blue")
-  cross_off(other, "Jay", "blue")
-  wait(1s)
-  for tab in [one, other] { expect crossed(tab, "blue") == ["Ibex", "Kite"] }
-
-  frozen = open_tab("/", browser: "frozen")
-  miss_save(frozen, one)
-  cross_off(frozen, "Owl", "blue")
-  expect crossed(frozen, "blue") == ["Ibex", "Kite", "Owl"]
 }

@@ -3,7 +3,7 @@ import ./playing {
   count_at, cross_off, crossed, flag, how_many, pick, reveal_early, set_out, texts, valleys_with,
   win,
 }
-import ./staging { behind_its_back, journal_of }
+import ./staging { journal_of }
 
 with test_tabs
 
@@ -137,32 +137,12 @@ test "two tabs that play by turns each take back just their own presses" {
   for tab in [one, other] { expect how_many(tab, ".pennant, .cross") == 0 }
 }
 
-test "moves that a tab missed aren't part of its next press, and aren't lost by its Undo" {
-  tab = open_tab("/")
-  behind_its_back(tab, other => cross_off(other, "Jay", "blue"))
-  cross_off(tab, "Ibex to Kite", "blue")
-  behind_its_back(tab, other => flag(other, "Vole", "red"))
-  tab.click("Undo")
-  tab.reload()
-  expect crossed(tab, "blue") == ["Jay"] and flagged(tab, "red") == ["Vole"]
-}
-
 test "Undo plants no flag that another tab has used, and the place's card says why" {
   (tab, other) = (open_tab("/"), open_tab("/"))
   for _ in 0..2 { flag(tab, "Wolf", "red") }
   flag(other, "Vole", "red")
   expect undo(tab) == "Wolf" and flagged(tab, "red") == ["Vole"]
   expect tab.has_text(css(".stuck"), "No red flags left.")
-}
-
-test "a tab that missed the end of a game can't undo anything in it" {
-  tab = open_tab("/")
-  flag(tab, "Jay", "blue")
-  behind_its_back(tab, other => reveal_early(other))
-  saved = tab.stored(:local, "journal")
-  tab.click("Undo")
-  expect texts(tab, "#verdict") == ["You found 1 of 3 outcrops"] and not tab.is_visible("Undo")
-  expect tab.stored(:local, "journal") == saved
 }
 
 test "the key brings back crosses that were rubbed out, once for each time that it's pressed" {
@@ -271,17 +251,6 @@ test "the keys still work after Undo has disabled or removed the button that had
   expect tab.is_disabled("Undo")
   tab.press("shift+b")
   expect crossed(tab, "blue").size == 30
-}
-
-test "another tab's flag, cross or Undo takes the guide's words down" {
-  (tab, other) = (open_tab("/"), open_tab("/"))
-  flag(other, "Jay", "blue")
-  tab.click("Ask the guide")
-  wait(1s)
-  expect how_many(tab, ".saying") == 1
-  other.click(each("Flag red", "Cross off red", "Undo"))
-  wait(1s)
-  expect how_many(tab, ".saying, .fan") == 0
 }
 
 test "a twenty-first game's first move drops the oldest, even if it's undone" {

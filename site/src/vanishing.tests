@@ -1,4 +1,5 @@
-// What a tab does on finding that its game is no longer saved.
+// What a tab does on finding that its game is no longer saved. If it has moves that it couldn't
+// save, the test is in failed_saves.tests.
 import test_tabs { open_tab, wait }
 import ./playing {
   count_at, cross_off, crossed, flag, how_many, notebook, reveal_early, set_out, valleys_with,
