@@ -1,6 +1,6 @@
+// One game from its first count to its verdict: counts, flags, the reveal and the notebook.
 import test_tabs { css, open_tab }
 import ./playing { count_at, flag, how_many, pick, reveal_early, texts, win }
-import ./staging { open_with }
 
 with test_tabs
 
@@ -172,19 +172,6 @@ test "the notebook lists each count, sorts, and leads back to its place" {
   expect texts(tab, ".log td .link") == ["Jay", "The foot", "Lark to Yarrow"]
   tab.click("Go to Lark to Yarrow")
   expect texts(tab, ".place h2") == ["Lark to Yarrow"]
-}
-
-test "the page fits a phone, where a tap picks a place and its count is in reach" {
-  set_time_limit(120s)
-  tab = open_with(window: (375, 740), has_touch: true)
-  tab.tap(css("#place-13"))
-  button = tab.bounding_box("Count stones here")
-  expect button.y + button.height <= 740.0
-  tab.tap("Count stones here")
-  expect texts(tab, ".reading .share") == ["50%", "0%", "50%"]
-  expect not tab.overflows_horizontally(css("html"))
-  win(tab)
-  expect not tab.overflows_horizontally(css("html"))
 }
 
 test "nothing panics under random use" {

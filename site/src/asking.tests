@@ -1,3 +1,4 @@
+// How the questions to the guide are counted. counsel.tests has what she says.
 import random
 import test_tabs { BrowserTab, open_tab }
 import ./playing { count_at, flag, messages, reveal_early, set_out, texts }

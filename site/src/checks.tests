@@ -1,3 +1,4 @@
+// The lines that check the flags against the counts, in the kit and in the verdict.
 import test_tabs { BrowserTab, open_tab }
 import ./playing { count_at, flag, pick, reveal_early, texts, win }
 

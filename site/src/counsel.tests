@@ -1,3 +1,4 @@
+// What the guide says and shows.
 import test_tabs { css, open_tab }
 import ./playing { count_at, flag, how_many, spot_of, texts, win }
 

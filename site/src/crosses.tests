@@ -1,3 +1,4 @@
+// Crossing off.
 import test_tabs { css, open_tab }
 import ./playing {
   count_at, cross_off, crossed, flag, how_many, pick, ranges_at, set_out, texts, valleys_with, win,

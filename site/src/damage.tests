@@ -1,3 +1,4 @@
+// What the page does when some of the saved text can't be read.
 import test_tabs { BrowserTab, css, open_tab, wait }
 import ./playing { count_at, messages, notebook, reveal_early, set_out }
 import ./staging { journal_of, open_with }
@@ -8,7 +9,7 @@ const jay_on_9 = `{"puzzle": {"number": 9, "level": "trek"}, "stops": [13]}`
 const glacier_0 = `{"puzzle": {"number": 0, "level": "trek"}, "stops": [3]}`
 const owl_on_12 = `{"puzzle": {"number": 12, "level": "stroll"}, "stops": [19]}`
 
-test "only the game that can't be read is lost, and the page says so until a move is made" {
+test "only the game that can't be read is lost, and the page says so until a move and a reload" {
   tab = open_with(saved: journal_of([jay_on_9, glacier_0, owl_on_12]))
   expect tab.address() == "/?glacier=12&level=stroll"
   expect notebook(tab) == ["8 stops left", "The foot", "Owl"]
@@ -58,7 +59,7 @@ test "whatever is wrong with some games, and wherever they are, the rest are as 
   expect tab.stored(:local, "journal") == alone.stored(:local, "journal")
 }
 
-test "the message stays through time and play, until it's dismissed or the puzzle changes" {
+test "a lost game's message stays through play, until it's dismissed or the puzzle changes" {
   tab = open_with(saved: journal_of([glacier_0]))
   wait(10m)
   count_at(tab, "Elk")
@@ -94,7 +95,7 @@ test "damage that's done while the page is open is told of too, and the game goe
   expect notebook(tab) == ["8 stops left", "The foot", "Owl"]
 }
 
-test "asking the guide is a move that ends the message, even if it's no new question" {
+test "a repeated question saves over the damage too, so the message has gone after a reload" {
   asked = `{"puzzle": {"number": 9, "level": "trek"}, "times_asked": 1, "counts_when_asked": 1}`
   tab = open_with(saved: journal_of([glacier_0, asked]))
   tab.click("Ask the guide")

@@ -1,3 +1,4 @@
+// Playing by keyboard.
 import test_tabs { BrowserTab, css, open_tab }
 import ./keys
 import ./playing { how_many, pick, texts, win }

@@ -1,5 +1,6 @@
+// What fits and stays in view, on a laptop and on a phone.
 import test_tabs { BrowserTab, css }
-import ./playing { count_at, cross_off, flag, how_many, messages, pick, texts, valleys_with }
+import ./playing { count_at, cross_off, flag, how_many, messages, pick, texts, valleys_with, win }
 import ./staging { journal_of, open_with }
 
 with test_tabs
@@ -53,6 +54,19 @@ test "a flag's line doesn't move the button that has just been pressed" {
     flag(tab, valley, color)
     expect tab.bounding_box("Flag blue") == before
   }
+}
+
+test "the page fits a phone, where a tap picks a place and its count is in reach" {
+  set_time_limit(120s)
+  tab = open_with(window: (375, 740), has_touch: true)
+  tab.tap(css("#place-13"))
+  button = tab.bounding_box("Count stones here")
+  expect button.y + button.height <= 740.0
+  tab.tap("Count stones here")
+  expect texts(tab, ".reading .share") == ["50%", "0%", "50%"]
+  expect not tab.overflows_horizontally(css("html"))
+  win(tab)
+  expect not tab.overflows_horizontally(css("html"))
 }
 
 test "on a phone, ranges, crosses and lines fit, and work by touch" {

@@ -1,7 +1,8 @@
+// Which puzzle an address opens, what the page says of a broken one, and copying it.
 import test_tabs { BrowserTab, css, open_tab, wait }
 import ./masthead { Copier }
-import ./playing { count_at, messages, notebook, set_out }
-import ./staging { open_with }
+import ./playing { count_at, how_many, messages, notebook, reveal_early, set_out, texts }
+import ./staging { journal_of, open_with }
 
 with test_tabs
 
@@ -11,6 +12,31 @@ fn after_owl_on_12() -> BrowserTab {
   tab = open_tab("/?glacier=12&level=stroll")
   count_at(tab, "Owl")
   tab
+}
+
+test "a link opens its own puzzle, and leaves another game as it was" {
+  tab = open_tab("/")
+  count_at(tab, "Jay")
+  linked = open_tab("/?glacier=12&level=stroll")
+  expect texts(linked, ".flags li") == ["Blue?", "Red?"] and how_many(linked, ".tag") == 1
+  count_at(linked, "Owl")
+  tab.reload()
+  expect notebook(tab) == ["9 stops left", "The foot", "Jay"]
+  expect open_tab("/").address() == "/?glacier=12&level=stroll"
+}
+
+// puzzles.tests records many more deals, but not by way of the page.
+test "a link opens the outcrops that it always did" {
+  set_time_limit(120s)
+  (query, valleys) = each(
+    ("glacier=9&level=stroll", "Echo Hare"),
+    ("glacier=9&level=survey", "Crow Echo Ibex Owl Yarrow"),
+    ("glacier=48262&level=trek", "Alder Crow Pika"),
+    ("glacier=99999", "Cairn Elk Quartz"),
+  )
+  tab = open_tab("/?{query}")
+  reveal_early(tab)
+  expect texts(tab, ".sources .link").join(" ") == valleys
 }
 
 test "a broken link says what it opened, and is put right" {
@@ -26,6 +52,13 @@ test "a broken link says what it opened, and is put right" {
   expect messages(tab) == [no_puzzle("9’s trek")] and notebook(tab)[0] == "10 stops left"
   tab.reload()
   expect messages(tab) == [] and tab.address() == "/?glacier=9&level=trek"
+}
+
+test "a broken link gives the first puzzle when no saved game can be read" {
+  link = each("/?glacier=0", "/?glacier=ice", "/?glacier=100000", "/?glacier=9&level=sprint")
+  tab = open_with(address: link, saved: journal_of([`{"puzzle": {"number": 0}}`]))
+  expect tab.address() == "/?glacier=9&level=trek"
+  expect texts(tab, ".stops strong") == ["10 stops left"]
 }
 
 test "capitals, a missing level and other parts of the address don't break a link" {
@@ -72,7 +105,7 @@ test "an address opens the puzzle that it names, or else the page says which it 
   }
 }
 
-test "the message stays through time and play, until it's dismissed or the puzzle changes" {
+test "a broken link's message stays through play, until it's dismissed or the puzzle changes" {
   tab = open_tab("/?glacier")
   wait(10m)
   count_at(tab, "Elk")
@@ -96,6 +129,46 @@ test "two messages cover nothing, even on a phone, and each is dismissed by itse
 
   tab.click(css(".message:nth-of-type(1) button"))
   expect messages(tab) == [no_puzzle("99999’s trek")]
+}
+
+test "the address names the puzzle on the page, wherever the history is wound to" {
+  set_time_limit(120s)
+  tab = open_tab("/?glacier=1&level=stroll")
+  for step in [
+    "#ask", "2", "#ask", "3", "back", "back", "forward", "reload", "back", "4", "forward",
+  ] {
+    match step {
+      "#ask" => tab.visit("{tab.address()}#ask")
+      "back" => tab.back()
+      "forward" => tab.forward()
+      "reload" => tab.reload()
+      else => set_out(tab, step, "Stroll")
+    }
+
+    number = texts(tab, ".goal")[0].cut('.').0.replace("Thirty valleys feed glacier ", "")
+    expect tab.address().starts_with("/?glacier={number}&level=stroll")
+  }
+}
+
+test "the copied link opens the same puzzle for a friend" {
+  tab = open_tab("/?glacier=12&level=stroll")
+  count_at(tab, "Owl")
+  tab.click("Copy link")
+  expect (tab.copied() else "").starts_with("http")
+  expect (tab.copied() else "").ends_with("/?glacier=12&level=stroll")
+  friend = open_tab(tab.address(), browser: "friend")
+  count_at(friend, "Owl")
+  expect texts(friend, ".log td, .supply") == texts(tab, ".log td, .supply")
+}
+
+test "after Back, the copied link is still to the puzzle on the page" {
+  tab = open_tab("/?glacier=9&level=trek")
+  tab.visit("/?glacier=9&level=trek#ask")
+  set_out(tab, "12", "Stroll")
+  tab.back()
+  tab.click("Copy link")
+  expect texts(tab, ".goal")[0].starts_with("Thirty valleys feed glacier 12.")
+  expect (tab.copied() else "").ends_with("/?glacier=12&level=stroll")
 }
 
 test "Copy link says that the link is copied" {

@@ -1,3 +1,4 @@
+// The ranges and arcs that the sums give.
 import test_tabs { BrowserTab, open_tab }
 import ./playing { count_at, how_many, pick, ranges_at, reveal_early, texts, valleys_with }
 

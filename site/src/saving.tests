@@ -1,7 +1,6 @@
+// What's saved of a game, and how it opens again, when one tab plays and nothing goes wrong.
 import test_tabs { open_tab }
-import ./playing {
-  count_at, cross_off, flag, how_many, messages, notebook, reveal_early, texts, valleys_with, win,
-}
+import ./playing { count_at, cross_off, flag, messages, notebook, texts, valleys_with, win }
 import ./staging { journal_of, open_with }
 
 with test_tabs
@@ -20,38 +19,6 @@ test "a game is still there after a reload" {
   tab.reload()
   expect texts(tab, "#verdict, .year") == ["You found every outcrop!", "Year 700"]
   expect texts(tab, ".effort")[0].starts_with("You made 1 stop, and asked the guide once.")
-}
-
-test "a link opens its own puzzle, and leaves another game as it was" {
-  tab = open_tab("/")
-  count_at(tab, "Jay")
-  linked = open_tab("/?glacier=12&level=stroll")
-  expect texts(linked, ".flags li") == ["Blue?", "Red?"] and how_many(linked, ".tag") == 1
-  count_at(linked, "Owl")
-  tab.reload()
-  expect notebook(tab) == ["9 stops left", "The foot", "Jay"]
-  expect open_tab("/").address() == "/?glacier=12&level=stroll"
-}
-
-test "a broken link or journal gives the first game" {
-  link = each("/?glacier=0", "/?glacier=ice", "/?glacier=100000", "/?glacier=9&level=sprint")
-  tab = open_with(address: link, saved: journal_of([`{"puzzle": {"number": 0}}`]))
-  expect tab.address() == "/?glacier=9&level=trek"
-  expect texts(tab, ".stops strong") == ["10 stops left"]
-}
-
-// puzzles.tests records many more deals, but not by way of the page.
-test "a link opens the outcrops that it always did" {
-  set_time_limit(120s)
-  (query, valleys) = each(
-    ("glacier=9&level=stroll", "Echo Hare"),
-    ("glacier=9&level=survey", "Crow Echo Ibex Owl Yarrow"),
-    ("glacier=48262&level=trek", "Alder Crow Pika"),
-    ("glacier=99999", "Cairn Elk Quartz"),
-  )
-  tab = open_tab("/?{query}")
-  reveal_early(tab)
-  expect texts(tab, ".sources .link").join(" ") == valleys
 }
 
 test "a game that the first version saved opens as it was left" {
@@ -89,4 +56,19 @@ test "saved moves that the rules refuse are passed over without a word" {
   expect notebook(tab) == ["8 stops left", "The foot", "Jay", "Owl"] and messages(tab) == []
   expect valleys_with(tab, ".pennant") == ["Alder", "Aster"]
   expect valleys_with(tab, ".cross") == ["Elk"]
+}
+
+test "a twenty-first game's first move drops the oldest, even if it's undone" {
+  tab = open_tab("/")
+  games = List.filled_by(20, at => {
+    `{"puzzle": {"number": ` + "{at + 10}" + `, "level": "trek"}, "stops": [13]}`
+  })
+
+  tab.store(:local, "journal", journal_of(games))
+  cross_off(tab, "The foot", "blue")
+  tab.click("Undo")
+  for (glacier, left) in [(10, "10 stops left"), (11, "9 stops left")] {
+    tab.visit("/?glacier={glacier}&level=trek")
+    expect texts(tab, ".stops strong") == [left]
+  }
 }

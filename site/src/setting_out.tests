@@ -41,43 +41,3 @@ test "going on to the next glacier stops the descent" {
   pick(tab, "Jay")
   expect tab.is_enabled("Count stones here")
 }
-
-test "the copied link opens the same puzzle for a friend" {
-  tab = open_tab("/?glacier=12&level=stroll")
-  count_at(tab, "Owl")
-  tab.click("Copy link")
-  expect (tab.copied() else "").starts_with("http")
-  expect (tab.copied() else "").ends_with("/?glacier=12&level=stroll")
-  friend = open_tab(tab.address(), browser: "friend")
-  count_at(friend, "Owl")
-  expect texts(friend, ".log td, .supply") == texts(tab, ".log td, .supply")
-}
-
-test "after Back, the copied link is still to the puzzle on the page" {
-  tab = open_tab("/?glacier=9&level=trek")
-  tab.visit("/?glacier=9&level=trek#ask")
-  set_out(tab, "12", "Stroll")
-  tab.back()
-  tab.click("Copy link")
-  expect texts(tab, ".goal")[0].starts_with("Thirty valleys feed glacier 12.")
-  expect (tab.copied() else "").ends_with("/?glacier=12&level=stroll")
-}
-
-test "the address names the puzzle on the page, wherever the history is wound to" {
-  set_time_limit(120s)
-  tab = open_tab("/?glacier=1&level=stroll")
-  for step in [
-    "#ask", "2", "#ask", "3", "back", "back", "forward", "reload", "back", "4", "forward",
-  ] {
-    match step {
-      "#ask" => tab.visit("{tab.address()}#ask")
-      "back" => tab.back()
-      "forward" => tab.forward()
-      "reload" => tab.reload()
-      else => set_out(tab, step, "Stroll")
-    }
-
-    number = texts(tab, ".goal")[0].cut('.').0.replace("Thirty valleys feed glacier ", "")
-    expect tab.address().starts_with("/?glacier={number}&level=stroll")
-  }
-}

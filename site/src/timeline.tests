@@ -1,3 +1,4 @@
+// The descent, once the game is over.
 import test_tabs { BrowserTab, css, open_tab, wait }
 import ./land/atlas { Atlas }
 import ./playing { how_many, spot_of, texts, win }

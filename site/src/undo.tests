@@ -1,9 +1,9 @@
+// Undo: its button, its key, and what it leaves of another tab's marks.
 import test_tabs { BrowserTab, css, open_tab, wait }
 import ./playing {
   count_at, cross_off, crossed, flag, how_many, pick, reveal_early, set_out, texts, valleys_with,
   win,
 }
-import ./staging { journal_of }
 
 with test_tabs
 
@@ -251,19 +251,4 @@ test "the keys still work after Undo has disabled or removed the button that had
   expect tab.is_disabled("Undo")
   tab.press("shift+b")
   expect crossed(tab, "blue").size == 30
-}
-
-test "a twenty-first game's first move drops the oldest, even if it's undone" {
-  tab = open_tab("/")
-  games = List.filled_by(20, at => {
-    `{"puzzle": {"number": ` + "{at + 10}" + `, "level": "trek"}, "stops": [13]}`
-  })
-
-  tab.store(:local, "journal", journal_of(games))
-  cross_off(tab, "The foot", "blue")
-  tab.click("Undo")
-  for (glacier, left) in [(10, "10 stops left"), (11, "9 stops left")] {
-    tab.visit("/?glacier={glacier}&level=trek")
-    expect texts(tab, ".stops strong") == [left]
-  }
 }

@@ -1,3 +1,4 @@
+// Zooming the map, and how it follows the selected place.
 import test_tabs { BoundingBox, BrowserTab, css, open_tab, wait }
 import ./playing { flag, reveal_early, set_out, spot_of, texts, valleys_with }
 import ./staging { open_with }
