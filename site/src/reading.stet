@@ -26,6 +26,12 @@ pub fn read_journal(text: Str) -> Reading? {
     }
   }
 
+  // A sound journal with no games is read, and has lost none. It says `"games"`, or nothing at all.
+  claim if json.try_decode<Entries>(text) is some(listed) and listed.games.is_empty() {
+    keys = members_of(text).keys()
+    if keys.has("games") or keys.is_empty() { result == Reading { journal: Journal {} } }
+  }
+
   entries = entries_in(text) else return salvage(text)
   read_games(entries.map(entry => entry.json()))
 }

@@ -21,14 +21,6 @@ test "each new place takes a stop, until there are none" {
   expect trip.notebook.samples.map(it => it.reach) == [8, 7, 0]
 }
 
-test "a count with none of a color rules out the valleys above it" {
-  var trip = begin()
-  trip.count(6)
-  expect List.filled_by(5, at => trip.notebook.rules_out(at, :red))
-    == [false, false, false, true, true]
-  expect not trip.notebook.rules_out(3, :blue)
-}
-
 test "there's one flag for each outcrop, and only valleys take them" {
   var trip = begin()
   for valley in [5, 0, 1, 2] { trip.toggle_flag(valley, :blue) }

@@ -3,7 +3,7 @@
 // part of their module. It has only proofs, which never run, so it can't give the answer away.
 part of expedition
 
-// First, nothing that the player is told depends on where the outcrops are.
+// First, the guide, the sums and the check of flags know no more than the counts tell.
 
 // The guide doesn't peek. Move the outcrops anywhere that gives the same counts, and the advice
 // stays the same.
@@ -62,28 +62,6 @@ pub proof fn the_right_flags_fit(trip: Expedition, color: Color) {
 }
 
 // Third, nor does the guide.
-
-// The guide never gives up on the valley that a color really comes from.
-pub proof fn never_rules_out_a_source(trip: Expedition, valley: Int, color: Color) {
-  require trip.notebook.glacier.is_valley(valley) and trip.bedrock[valley]?.color == color
-  claim not trip.notebook.rules_out(valley, color)
-
-  ice = trip.notebook.glacier
-  prove every it in trip.notebook.samples {
-    it.shares.of(color) > 0 or not ice.reaches[it.reach].drains(valley)
-  } by {
-    glacier.drains_what_flows_to_it(ice, valley, it.reach)
-    bedrock.travels_only_downstream(ice, trip.bedrock, trip.loads, it.reach, color)
-  }
-}
-
-// She does rule out every valley above a count, for each color that isn't at that place.
-pub proof fn rules_out_all_above(trip: Expedition, reach: Int, valley: Int, color: Color) {
-  require trip.notebook.has_sampled(reach) and trip.notebook.glacier.flows_to(valley, reach)
-  claim if trip.notebook.rules_out(valley, color) returns false { trip.loads[reach].of(color) > 0 }
-
-  glacier.drains_what_flows_to_it(trip.notebook.glacier, valley, reach)
-}
 
 // The real outcrops are always among the answers that the guide considers.
 pub proof fn never_loses_the_truth(trip: Expedition, color: Color) {

@@ -26,8 +26,3 @@ pub fn Notebook.shares_at(self, reach: Int) -> Shares? {
 
   @samples.first_where(sample => sample.reach == reach)?.shares
 }
-
-// Whether a count below this valley found none of a color, so that it can't have come from there.
-pub fn Notebook.rules_out(self, valley: Int, color: Color) -> Bool {
-  @samples.any(it => it.shares.of(color) == 0 and @glacier.reaches[it.reach].drains(valley))
-}

@@ -31,7 +31,6 @@ pub fn Grade.stones(self, supply: Supply) -> Int { supply / 10 * @tenths }
 // What a valley puts on the ice. An outcrop changes the color of its stones, but not their number.
 pub fn shed(supply: Supply, outcrop: Outcrop?) -> Load {
   claim result.total() == supply
-  claim (result.blue > 0) == (outcrop?.color == :blue)
   claim every color: Color { (result.of(color) > 0) == (outcrop?.color == color) }
   claim if outcrop is some(it) { result.of(it.color) * 10 == supply * it.grade.tenths }
 
@@ -56,9 +55,9 @@ pub fn Load.plus(self, other: Load) -> Load {
 pub fn Load.shares(self) -> Shares {
   // A color shows just when it's there, however much it has been diluted.
   claim every color: Color { (result.of(color) > 0) == (@of(color) > 0) }
-  claim result.blue == percent(@blue, @blue + @red + @plain)
-  claim result.red == percent(@red, @blue + @red + @plain)
-  claim every color: Color { result.of(color) == percent(@of(color), @total()) }
+  claim every color: Color {
+    result.of(color) == percent(@of(color), @blue + @red + @plain)
+  }
 
   blue = percent(@blue, @total())
   red = percent(@red, @total())

@@ -1,7 +1,7 @@
 // Every way that the outcrops could lie, given the counts so far.
 import ./explanations { coming_down, could_shed, explains, is_rising }
 import ./glacier { Reach }
-import ./notebook { Notebook }
+import ./notebook { Notebook, Sample }
 import ./stones { Color, Grade, Supply }
 
 // The valleys that might hold one color's outcrops. Each of `yields` fits every count, and says
@@ -135,7 +135,7 @@ fn fitting_color(notebook: Notebook, color: Color) -> List<Theory> {
   })
 
   all_valleys = List.filled_by(ice.valley_count(), valley => valley)
-  suspects = all_valleys.filter(valley => not notebook.rules_out(valley, color))
+  suspects = all_valleys.filter(valley => not is_above_empty_count(notebook, valley, color))
   all_choices = choices(suspects, notebook.wanted.of(color))
 
   // Whatever explains the counts keeps to the suspects, since each of its valleys leaves a trace.
@@ -148,7 +148,7 @@ fn fitting_color(notebook: Notebook, color: Color) -> List<Theory> {
       coming_down(ice.reaches[sample.reach], it.valleys, it.amounts) >= 0
     }
 
-    prove every valley in it.valleys { not notebook.rules_out(valley, color) } by {
+    prove every valley in it.valleys { not is_above_empty_count(notebook, valley, color) } by {
       prove every sample in notebook.samples {
         sample.shares.of(color) > 0 or not ice.reaches[sample.reach].drains(valley)
       } by {
@@ -162,6 +162,22 @@ fn fitting_color(notebook: Notebook, color: Color) -> List<Theory> {
   }
 
   all_choices.filter_map(valleys => theory_of(valleys, ice.supplies, clues))
+}
+
+// Whether a count below this valley found none of a color. The search skips such a valley, which
+// only saves time, since no theory with it would fit that count. The arcs come from sums.stet.
+fn is_above_empty_count(notebook: Notebook, valley: Int, color: Color) -> Bool {
+  ice = notebook.glacier
+  notebook.samples.any(it => it.shares.of(color) == 0 and ice.reaches[it.reach].drains(valley))
+}
+
+// It skips every such valley, however far up. The claims above would hold if it skipped too few.
+pub proof fn skips_all_above(notebook: Notebook, sample: Sample, valley: Int, color: Color) {
+  require notebook.samples.has(sample) and sample.shares.of(color) == 0
+  require notebook.glacier.has(sample.reach) and notebook.glacier.flows_to(valley, sample.reach)
+  claim if is_above_empty_count(notebook, valley, color) returns is_skipped { is_skipped }
+
+  glacier.drains_what_flows_to_it(notebook.glacier, valley, sample.reach)
 }
 
 fn theory_of(valleys: [Int], supplies: [Supply], clues: [Clue]) -> Theory? {

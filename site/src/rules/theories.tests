@@ -1,6 +1,5 @@
 import ./bedrock { Bedrock }
-import ./notebook { Sample }
-import ./samples { Place, after_counts }
+import ./samples { Place, after_counts, three_outcrops }
 import ./stones { Outcrop }
 
 fn valleys_of(rock: Bedrock, color: Color) -> List<Int> {
@@ -31,6 +30,13 @@ test "a trace has several explanations, until a count tells them apart" {
   expect fitting(after_counts(rock, [6])).blue == [Theory { valleys: [2], yields: [[10]] }]
 }
 
+test "the search skips just the valleys above a count with none of a color" {
+  book = after_counts(three_outcrops(), [6])
+  expect List.filled_by(5, at => is_above_empty_count(book, at, :red))
+    == [false, false, false, true, true]
+  expect not is_above_empty_count(book, 3, :blue)
+}
+
 test "the theories are just the bedrocks that would give the same notebook" {
   set_time_limit(120s)
   wanted = each((1, 1), (2, 1), (3, 2))
@@ -52,7 +58,7 @@ test "the theories are just the bedrocks that would give the same notebook" {
   }
 }
 
-test "the truth is never ruled out" (rock: [Outcrop?; 5], reaches: List<Place>) {
+test "the truth is always among the theories" (rock: [Outcrop?; 5], reaches: List<Place>) {
   found = fitting(after_counts(rock, reaches.map(it => it)))
   for color in Color.all {
     expect found.of(color).any(theory => theory.valleys == valleys_of(rock, color))
