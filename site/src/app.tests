@@ -102,7 +102,7 @@ test "the right flags win, and only then does the map show the outcrops" {
   tab = open_tab("/")
   count_at(tab, "Jay")
   expect texts(tab, "#place-13 .share.blue") == ["50%"]
-  expect how_many(tab, ".outcrop") == 0 and how_many(tab, ".sums") == 0
+  expect how_many(tab, ".outcrop") == 0 and how_many(tab, ".true-load") == 0
   win(tab)
   expect tab.is_focused(css("#verdict")) and texts(tab, "#verdict") == ["You found every outcrop!"]
   expect texts(tab, ".effort") == ["You made 1 stop, with no help. The guide would have made 7."]
@@ -146,16 +146,16 @@ test "revealing with flags in hand asks first" {
   expect texts(tab, "#verdict") == ["The outcrops got away"]
 }
 
-test "afterward, each junction shows its sums" {
+test "afterward, each junction shows how its true load adds up" {
   tab = open_tab("/")
   win(tab)
   pick(tab, "Dove to Yarrow")
 
   // Dove to Kite carries 550 stones, and Lark to Yarrow 740.
-  expect texts(tab, ".sums dd") == ["15 + 40 = 55", "0 + 14 = 14", "535 + 686 = 1,221"]
+  expect texts(tab, ".true-load dd") == ["15 + 40 = 55", "0 + 14 = 14", "535 + 686 = 1,221"]
   expect texts(tab, ".inlets") == ["The sums add Dove to Kite + Lark to Yarrow."]
   pick(tab, "Yarrow")
-  expect texts(tab, ".sums dd") == ["40", "0", "10"] and how_many(tab, ".tray .blue") == 80
+  expect texts(tab, ".true-load dd") == ["40", "0", "10"] and how_many(tab, ".tray .blue") == 80
 }
 
 test "the notebook lists each count, sorts, and leads back to its place" {

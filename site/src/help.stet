@@ -35,8 +35,8 @@ pub view Help(on.close) {
       </li>
       <li>"Blue and red shares are rounded up, so 0% means that there’s none upstream."</li>
     </ul>
-    <Sums/>
-    <Pencil/>
+    <HowSumsWork/>
+    <HowMarksWork/>
     <h3>"Keys"</h3>
     <p>"Tab to the selected circle, and the arrows walk up and down the ice."</p>
     <shortcuts.Sheet commands={keys.commands}/>
@@ -44,7 +44,7 @@ pub view Help(on.close) {
   </dialog.Dialog>
 }
 
-view Sums() {
+view HowSumsWork() {
   <h3>"The sums"</h3>
   <p>
     "Each place shows the fewest and most stones of each color that could pass it. The sums know "
@@ -64,7 +64,7 @@ view Sums() {
   </p>
 }
 
-view Pencil() {
+view HowMarksWork() {
   <h3>"Crossing off, and checking your flags"</h3>
   <ul>
     <li>

@@ -1,4 +1,5 @@
-// What went wrong as the page opened. It's above the map and not in a toast, so it hides nothing.
+// Tells of saved games that couldn't be read, whenever that's found, and of a broken link that
+// opened the page. The messages are above the map and not in toasts, so they hide nothing.
 import icons { Icon }
 import ./game
 import ./saves

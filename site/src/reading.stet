@@ -2,7 +2,8 @@
 import json { Json, RawJson }
 import ./journal { Journal, Moves, Puzzle }
 
-pub data Reading { journal: Journal, games_lost: Size = 0 }
+// The games that could be read, and how many were lost because they couldn't.
+pub data Decoded { journal: Journal, games_lost: Size = 0 }
 
 data Entries is Json { games: List<RawJson> = [] }
 
@@ -13,7 +14,7 @@ const game_keys =
   members_of(json.encode(Moves { puzzle: Puzzle { number: 1, level: :trek } })).keys()
 
 // It's none if nothing at all can be made out.
-pub fn read_journal(text: Str) -> Reading? {
+pub fn read_journal(text: Str) -> Decoded? {
   // No game that can be read is lost or changed, whatever the others hold. Any other is a loss.
   claim if json.try_decode<Entries>(text) is some(listed) {
     every entry in listed.games {
@@ -29,7 +30,7 @@ pub fn read_journal(text: Str) -> Reading? {
   // A sound journal with no games is read, and has lost none. It says `"games"`, or nothing at all.
   claim if json.try_decode<Entries>(text) is some(listed) and listed.games.is_empty() {
     keys = members_of(text).keys()
-    if keys.has("games") or keys.is_empty() { result == Reading { journal: Journal {} } }
+    if keys.has("games") or keys.is_empty() { result == Decoded { journal: Journal {} } }
   }
 
   entries = entries_in(text) else return salvage(text)
@@ -44,12 +45,12 @@ fn entries_in(text: Str) -> List<RawJson>? {
   if lists is [games] { games } else { none }
 }
 
-fn read_games(entries: [Text]) -> Reading {
+fn read_games(entries: [Text]) -> Decoded {
   claim result.journal.games == entries.filter_map(entry => read_game(entry))
   claim result.journal.games.size + result.games_lost == entries.size
 
   games = entries.filter_map(entry => read_game(entry))
-  Reading { journal: Journal { games }, games_lost: entries.size - games.size }
+  Decoded { journal: Journal { games }, games_lost: entries.size - games.size }
 }
 
 fn read_game(entry: Str) -> Moves? {
@@ -74,7 +75,7 @@ fn members_of(object: Str) -> Map<Text, Text> {
 }
 
 // One game's damage may leave the whole text no longer JSON. A sound game ends at its second `}`.
-fn salvage(text: Str) -> Reading? {
+fn salvage(text: Str) -> Decoded? {
   entries = text.split_text(game_start)[1..].map(rest => {
     [puzzle, moves, _, ..] = rest.split('}').list() else return ""
     "{game_start}{puzzle}\}{moves}\}"
@@ -84,12 +85,12 @@ fn salvage(text: Str) -> Reading? {
   if found.journal.games.is_empty() { return none }
 
   // The damage may have been to a game's very start, which leaves nothing to count it by.
-  Reading { ..found, games_lost: max(found.games_lost, 1) }
+  Decoded { ..found, games_lost: max(found.games_lost, 1) }
 }
 
 // What to tell the player, if anything.
-pub fn loss_in(reading: Reading?) -> Text? {
-  match reading?.games_lost {
+pub fn loss_in(decoded: Decoded?) -> Text? {
+  match decoded?.games_lost {
     none => "Your saved games couldn’t be read."
     some(0) => none
     some(1) => "A saved game couldn’t be read."

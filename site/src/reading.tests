@@ -1,5 +1,5 @@
 test "any journal that the page could save is read back whole" (saved: Journal) {
-  expect read_journal(json.encode(saved)) == Reading { journal: saved }
+  expect read_journal(json.encode(saved)) == Decoded { journal: saved }
 }
 
 test "whichever byte of one game is spoiled, the others are read as they were" (
@@ -24,7 +24,7 @@ test "a journal that's cut short keeps the games that are whole, and no part of 
   text = json.encode(Journal { games: [first, second] })
   first_end = `{"games":[`.size + json.encode(first).size
   for size in 0..text.size - 2 {
-    kept = Reading { journal: Journal { games: [first] }, games_lost: 1 }
+    kept = Decoded { journal: Journal { games: [first] }, games_lost: 1 }
     expect read_journal(text[..size]) == if size < first_end { none } else { kept }
   }
 }
@@ -70,9 +70,9 @@ test "a game can't be read just if it both lacks a key and has an unknown one" {
   game = `{"puzzle":{"number":9,"level":"trek"}` + kept.map(member => ",{member}").join("")
   found = read_journal(`{"games":[` + game + extras + "}]}")
   if kept.size < members.size and extras != "" {
-    expect found == Reading { journal: Journal {}, games_lost: 1 }
+    expect found == Decoded { journal: Journal {}, games_lost: 1 }
   } else {
-    expect found == Reading { journal: Journal { games: [json.decode<Moves>(game + "}")] } }
+    expect found == Decoded { journal: Journal { games: [json.decode<Moves>(game + "}")] } }
   }
 }
 
@@ -85,5 +85,5 @@ test "misspelled keys are found however the text is spaced, and beside other dam
     `{"notes":[],"gamez":[` + games + "]}",
     `{"games":[` + games,
   )
-  expect read_journal(text) == Reading { journal: Journal { games: [whole] }, games_lost: 1 }
+  expect read_journal(text) == Decoded { journal: Journal { games: [whole] }, games_lost: 1 }
 }

@@ -3,7 +3,7 @@ import json
 import storage
 import ./backlog { Backlog }
 import ./journal { Journal, Moves }
-import ./reading { Reading, loss_in, read_journal }
+import ./reading { Decoded, loss_in, read_journal }
 
 pub const key = "journal"
 
@@ -11,14 +11,14 @@ pub const key = "journal"
 live slot = storage.slot(key, Journal {}, from_text: text => seen_by_slot(text))
 
 var last_text = Storage.get(:local, key)
-var known = Backlog(reading_of(@last_text)?.journal else Journal {})
+var known = Backlog(decode(@last_text)?.journal else Journal {})
 pub live latest = @known.journal()
 
 // What couldn't be read, until the player has dismissed it.
-pub var loss = loss_in(reading_of(@last_text))
+pub var loss = loss_in(decode(@last_text))
 
-fn reading_of(text: Text?) -> Reading? {
-  read_journal(text else return Reading { journal: Journal {} })
+fn decode(text: Text?) -> Decoded? {
+  read_journal(text else return Decoded { journal: Journal {} })
 }
 
 // The slot won't write over a text that it can't read until it has room to copy it, and skips a
@@ -31,7 +31,7 @@ fn seen_by_slot(text: Str) -> Journal? {
 
 pub fn read_again() {
   text = Storage.get(:local, key)
-  found = reading_of(text)
+  found = decode(text)
   if found is some(it) { @known.hear(it.journal) }
 
   // The same damage is read before each move, but is only news once.

@@ -1,6 +1,7 @@
 // The guide's advice on the map: a fan beside each suspect, and a beacon at her suggested stop.
 import ../briefing { Briefing }
 import ../land/sheet
+import ./sides
 
 pub view Hunches(briefing: Briefing) {
   for at, fan in briefing.fans key at {
@@ -8,7 +9,7 @@ pub view Hunches(briefing: Briefing) {
       class="fan {fan.color.name}"
       data-valley={fan.valley}
       transform="translate({sheet.coordinates(fan.spot)}) scale({fan.radius})"
-      d="M0 -1A1 1 0 0 {Int(fan.color)} 0 1Z"
+      d="{sides.half_circle(fan.color, 1.0)}Z"
     />
   }
 

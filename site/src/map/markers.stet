@@ -3,6 +3,7 @@ import ../game
 import ../keys
 import ../land/sheet
 import ../rules/stones { Color, Outcrop, Shares }
+import ./sides
 
 pub view Marker(reach: Int, on.hover: Bool) {
   live spot = game.land.spot(reach)
@@ -77,11 +78,7 @@ fn arcs_in_words(valley: Int) -> Text? {
 
 // Blue is on the left, and red on the right.
 view Arc(color: Color, is_crossed: Bool) {
-  <path
-    class="arc {color.name}"
-    class.crossed={is_crossed}
-    d="M0 -12.5A12.5 12.5 0 0 {Int(color)} 0 12.5"
-  />
+  <path class="arc {color.name}" class.crossed={is_crossed} d={sides.half_circle(color, 12.5)}/>
   if is_crossed {
     <path
       class="cross {color.name}"

@@ -5,10 +5,10 @@ import ../rules/stones { Load }
 pub view TrueLoad(loads: List<Load>, reach: Int) {
   live junction = game.land.glacier.reaches[reach].junction
 
-  <dl class="sums" aria-label="Stones a century">
-    <Sum class="blue" title="Blue" amounts={loads.map(load => load.blue)} reach={reach}/>
-    <Sum class="red" title="Red" amounts={loads.map(load => load.red)} reach={reach}/>
-    <Sum title="Plain" amounts={loads.map(load => load.plain)} reach={reach}/>
+  <dl class="true-load" aria-label="Stones a century">
+    <Addition class="blue" title="Blue" amounts={loads.map(load => load.blue)} reach={reach}/>
+    <Addition class="red" title="Red" amounts={loads.map(load => load.red)} reach={reach}/>
+    <Addition title="Plain" amounts={loads.map(load => load.plain)} reach={reach}/>
   </dl>
   if @junction is some(it) {
     <small class="inlets">
@@ -17,7 +17,7 @@ pub view TrueLoad(loads: List<Load>, reach: Int) {
   }
 }
 
-view Sum(title: Str, amounts: List<Int>, reach: Int, ...div) {
+view Addition(title: Str, amounts: List<Int>, reach: Int, ...div) {
   <div ...>
     <dt>{title}</dt>
     <dd>
