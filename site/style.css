@@ -40,6 +40,12 @@ main { display: grid; grid-template: auto auto 1fr / minmax(0, 1fr) var(--panel-
 .panel small { color: var(--muted-foreground); font-size: 0.8rem }
 .panel .card { display: grid; grid-template-columns: minmax(0, 1fr); gap: 0.6rem; padding: 0.85rem 1rem }
 
+/* A blue button and a red one, as for Flag and for Cross off, whose longer words need more room. */
+.color-buttons { display: grid; grid-template-columns: 1fr 1fr; gap: 0.5rem }
+.color-buttons button { color: var(--stone-text) }
+.color-buttons [aria-pressed="true"] { background: var(--stone); color: white }
+.cross-buttons button { padding-inline: 0.4rem }
+
 /* A place may be anywhere in the frame, so the zoom buttons stay outside it. */
 .chart > .zoomable-frame { border-radius: 12px; box-shadow: 0 1px 6px #0004 }
 .chart > .zoomable-buttons { position: static; flex-direction: column; place-self: end }

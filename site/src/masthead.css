@@ -1,9 +1,8 @@
 .masthead { display: flex; align-items: center; justify-content: space-between; gap: 0.4rem 1rem; min-height: 4.9rem; padding-block: 0.45rem }
 hgroup { display: grid; gap: 0 }
 h1 { font-size: 1.7rem; letter-spacing: -0.01em }
-em { color: light-dark(#1554cc, #85b2ff) }
 .goal { margin: 0; font-size: 0.95rem }
-b { color: var(--stone-text) }
+em, b { color: var(--stone-text) }
 .tools { display: flex; flex: none; gap: 0.25rem }
 
 @media (width < 56rem) {

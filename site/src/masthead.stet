@@ -37,7 +37,7 @@ pub view Masthead() {
 
   <header class="masthead">
     <hgroup>
-      <h1>"Where the " <em>"Blue Boulders"</em> " Began"</h1>
+      <h1>"Where the " <em class="blue">"Blue Boulders"</em> " Began"</h1>
       <p class="goal">
         "Thirty valleys feed glacier {game.puzzle.number}. "
         <b class="blue">{@level.blue.with_noun("blue outcrop", "blue outcrops")}</b>

@@ -4,7 +4,7 @@ import ../game
 import ../rules/stones { Color }
 
 pub view CrossButtons(reach: Int) {
-  <div class="cross-buttons">
+  <div class="color-buttons cross-buttons">
     for color in Color.all {
       chosen = game.trip.crossable(reach, color)
       <button

@@ -8,7 +8,3 @@ li { margin: 0; border: 1.5px dashed var(--stone-text); border-radius: 8px; font
 /* There's always room for both lines, so that the buttons below don't move as a flag is planted. */
 .fits { display: grid; align-content: center; min-height: 2lh; margin-block: -0.2rem; font-size: 0.875rem; line-height: 1.25rem }
 .fit { display: flex; align-items: center; gap: 0.3rem; margin: 0; color: var(--stone-text); font-weight: 600 }
-
-.flag-buttons { display: grid; grid-template-columns: 1fr 1fr; gap: 0.5rem }
-.flag-buttons button { color: var(--stone-text) }
-.flag-buttons [aria-pressed="true"] { background: var(--stone); color: white }

@@ -51,7 +51,7 @@ pub view FitLines() {
 pub view FlagButtons(valley: Int) {
   live stuck = Color.all.filter(color => not game.trip.can_toggle_flag(valley, color))
 
-  <div class="flag-buttons">
+  <div class="color-buttons">
     for color in Color.all {
       <button
         class={color.name}
