@@ -1,6 +1,7 @@
 // How a tab's copy of a game comes together with what other tabs have saved. `ours` is the tab's
 // copy, `before` is the saved one as the tab last read it, and `theirs` is the saved one now.
 import ./journal { Journal, Moves }
+import ./rules/expedition { Cross }
 
 // Brings an unsaved game up to date with the journal. The two copies' lasting moves aren't joined
 // here, but by `Journal.keep`, as ours is saved over theirs.
@@ -27,12 +28,26 @@ pub fn has_vanished(ours: Moves, before: Moves, journal: Journal) -> Bool {
 
 // Our flags will all be saved over theirs, which is only right if we've moved one.
 fn take_up_flags(edit ours: Moves, before: Moves, theirs: Moves) {
+  claim identical(ours, Moves { ..old ours, flags: ours.flags })
+  claim if (old ours).planted() == before.planted() {
+    ours.planted() == theirs.planted()
+  } else {
+    ours.flags == old ours.flags
+  }
+
   have_they_moved = theirs.planted() != before.planted()
   if have_they_moved and ours.planted() == before.planted() { ours.flags = theirs.flags }
 }
 
 // Each cross is as the tab that changed it left it.
 fn take_up_crosses(edit ours: Moves, before: Moves, theirs: Moves) {
+  claim identical(ours, Moves { ..old ours, crosses: ours.crosses })
+  claim every it: Cross {
+    have_we_changed = (old ours).crosses.has(it) != before.crosses.has(it)
+    is_made = if have_we_changed { (old ours).crosses.has(it) } else { theirs.crosses.has(it) }
+    ours.crosses.has(it) == (is_made and not ours.planted().has(it))
+  }
+
   kept = ours.crosses.filter(it => theirs.crosses.has(it) or not before.crosses.has(it))
   added = theirs.crosses.filter(it => not ours.crosses.has(it) and not before.crosses.has(it))
 
