@@ -97,7 +97,7 @@ These hold for every glacier and every way to place outcrops on it. No proof cov
 - **The guide considers just the answers that fit** every count, so when one is left, it's the true one. Her guess is one of them, and none on her list fits with more choices of outcrop size. She never suggests a counted place.
 - **The sums never rule out the truth.** Each real load is in its range, and an outcrop's valley keeps its arc and lists its yield. Lists and arcs follow from the ranges, and a count with none of a color takes that arc from every valley above it.
 - **A flag's line is right,** and flags on just a color's real outcrops always fit.
-- **Crosses keep to their rules above,** and neither the guide, the sums, the lines nor the score depends on them.
+- **Crosses are only notes,** on which neither the guide, the sums, the lines nor the score depends. "Cross off", a count and a flag each change just the crosses told above, and a cross is always on an arc with no flag of its color.
 - **Undo takes the latest press that changed something.** Straight after the press, it leaves every mark as it was before. Later on, it still changes no count, and keeps the marks that the press had no part in, except a cross under a flag that comes back.
 - **The same question counts once,** even after a save. A game's first question counts, and its second does if a stop came between.
 - **The latest twenty games are kept.** No move or save changes a finished one, and it opens finished. No save rubs out a kept game's count, unless two saves cross.
